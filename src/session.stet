@@ -1,0 +1,69 @@
+// A session is the text that someone started from, and the edits that they have made to it since.
+
+// Deletes `deleted` bytes at the offset `at`, and inserts `inserted` in their place.
+pub data Edit { at: Size, deleted: Size, inserted: List<u8> }
+
+// Whether the bytes that this deletes are all within a text of that size.
+pub fn Edit.fits(self, text_size: Size) -> Bool { @at + @deleted <= text_size }
+
+pub spec fn edited(text: [u8], change: Edit) -> [u8] {
+  end = change.at + change.deleted
+  if end > text.size { text } else { text[..change.at] + change.inserted + text[end..] }
+}
+
+// The text that comes of making each edit in turn.
+pub spec fn replayed(start: [u8], edits: [Edit]) -> [u8] {
+  latest = edits.last() else return start
+  edited(replayed(start, edits[..edits.size - 1]), latest)
+}
+
+// `start` is what the file held when the session began, or none if there was no file.
+pub type Session {
+  pub readonly began: Moment,
+  pub readonly start: List<u8>?,
+  pub readonly edits: List<Edit>,
+  pub readonly text: List<u8>,
+}
+  claim @text == replayed(@start else [], @edits)
+
+pub fn Session.new(began: Moment, take start: List<u8>?) -> Session {
+  claim result.began == began and result.start == old start and result.edits.is_empty()
+
+  text = copy start else []
+  Session { began, start, edits: [], text }
+}
+
+pub fn Session.apply(edit self, take change: Edit) {
+  require change.fits(@text.size)
+  claim @began == old @began and @start == old @start
+  claim @edits == old @edits + [old change]
+
+  @text.replace_range(change.at, change.at + change.deleted, change.inserted)
+  @edits.push(change)
+}
+
+pub table Verdict | description: Str {
+  already_saved   | "already saved"
+  safe_to_resume  | "safe to resume"
+  in_conflict     | "in conflict"
+}
+
+// Compares the session with what the file holds now, which is none if it's missing.
+pub fn Session.verdict(self, file: [u8]?) -> Verdict {
+  claim (result is :already_saved)
+    == (file is some(saved) and saved == replayed(@start else [], @edits))
+  claim (result is :safe_to_resume) == (result is not :already_saved and file == @start)
+
+  // Saving a session that isn't in conflict loses nothing that it hasn't seen.
+  claim if result is not :in_conflict and file is some(saved) {
+    saved == @text or saved == (@start else [])
+  }
+
+  if file is some(saved) and saved == @text {
+    :already_saved
+  } else if file == @start {
+    :safe_to_resume
+  } else {
+    :in_conflict
+  }
+}
