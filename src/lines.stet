@@ -1,0 +1,80 @@
+// Finds lines in a text, and turns changes to lines into edits. A text is any bytes. A line ends
+// with LF, which the last one may lack.
+import ./session { Edit }
+
+pub type LineNumber = Int where it >= 1
+
+// The lines from `first` to `last`, both included.
+pub data Range { first: LineNumber, last: LineNumber } where first <= last
+
+spec fn line_feeds(text: [u8]) -> Int { text.count(byte => byte == '\n') }
+
+// Whether `at` is just past the first `n` lines, or is the end of a text with no more than that.
+spec fn is_past_lines(text: [u8], n: Int, at: Int) -> Bool {
+  0 <= at <= text.size
+    and if line_feeds(text[..at]) == n {
+      at == 0 or text[at - 1] == '\n'
+    } else {
+      at == text.size and line_feeds(text) < n
+    }
+}
+
+fn has_unfinished_line(text: [u8]) -> Bool { text.last() is some(byte) and byte != '\n' }
+
+pub fn count(text: [u8]) -> Size {
+  text.count(byte => byte == '\n') + if has_unfinished_line(text) { 1 } else { 0 }
+}
+
+fn offset_past(text: [u8], n: Int) -> Size {
+  require n >= 0
+  claim is_past_lines(text, n, result)
+
+  if n == 0 { return 0 }
+  var seen = 0
+  for at, byte in text {
+    invariant seen == line_feeds(text[..at]) and seen < n
+
+    if byte == '\n' {
+      seen += 1
+      if seen == n { return at + 1 }
+    }
+  }
+
+  text.size
+}
+
+// A new line ends as the text's first line does.
+fn line_ending(text: [u8]) -> Str {
+  if text.find('\n') is some(at) and text[..at].ends_with("\r") { "\r\n" } else { "\n" }
+}
+
+pub fn slice(text: [u8], range: Range) -> [u8] {
+  text[offset_past(text, range.first - 1)..offset_past(text, range.last)]
+}
+
+// Inserts a line after the first `n` lines.
+pub fn insertion(text: [u8], n: Size, line: [u8]) -> Edit {
+  claim is_past_lines(text, n, result.at) and result.deleted == 0
+
+  at = offset_past(text, n)
+  ending = line_ending(text)
+  finish = if has_unfinished_line(text[..at]) { ending } else { "" }
+  Edit { at, deleted: 0, inserted: concat([finish, line, ending]) }
+}
+
+pub fn deletion(text: [u8], range: Range) -> Edit {
+  claim is_past_lines(text, range.first - 1, result.at)
+  claim is_past_lines(text, range.last, result.at + result.deleted)
+  claim result.inserted.is_empty()
+
+  at = offset_past(text, range.first - 1)
+  Edit { at, deleted: offset_past(text, range.last) - at, inserted: [] }
+}
+
+// This is one edit and not two, so that a crash can't keep the deletion without the insertion.
+pub fn replacement(text: [u8], range: Range, line: [u8]) -> Edit {
+  claim is_past_lines(text, range.first - 1, result.at)
+  claim is_past_lines(text, range.last, result.at + result.deleted)
+
+  Edit { ..deletion(text, range), inserted: concat([line, line_ending(text)]) }
+}
