@@ -1,7 +1,9 @@
 // A session is the text that someone started from, and the edits that they have made to it since.
+import bytes { Bytes }
 
 // Deletes `deleted` bytes at the offset `at`, and inserts `inserted` in their place.
 pub data Edit { at: Size, deleted: Size, inserted: List<u8> }
+pub Edit is Bytes { is_saved = true }
 
 // Whether the bytes that this deletes are all within a text of that size.
 pub fn Edit.fits(self, text_size: Size) -> Bool { @at + @deleted <= text_size }

@@ -1,0 +1,91 @@
+// The format of a recovery file: a signature, a record of how the session began, and then a record
+// for each edit. A record is:
+//
+//     the payload's size (8 bytes) | checksum (4) | the payload | checksum (4)
+//
+// Each checksum carries on from the one before, so a record counts only in its own place in its own
+// journal. The size has a checksum of its own, which tells a record that was never finished from
+// one whose size has been damaged.
+import bytes { Bytes }
+import crc
+import ./session { Edit, Session }
+
+const signature = "jot recovery file 1\n"
+const head_size = 12
+const tail_size = 4
+
+data Beginning { began: Moment, start: List<u8>? }
+Beginning is Bytes { is_saved = true }
+
+// Bytes for a journal, and the checksum that the next record carries on from.
+pub data Encoded { bytes: List<u8>, checksum: u32 }
+
+fn Encoded.add_record(edit self, payload: [u8]) {
+  size = u64(payload.size).le_bytes()
+  size_checksum = crc.crc32c(@checksum, size)
+  @checksum = crc.crc32c(size_checksum, payload)
+  @bytes.extend(size)
+  @bytes.put_le32(size_checksum)
+  @bytes.extend(payload)
+  @bytes.put_le32(@checksum)
+}
+
+// Returns the whole of a session's journal.
+pub fn encode(work: Session) -> Encoded {
+  var encoded = Encoded { bytes: copy signature.bytes, checksum: 0 }
+  encoded.add_record(bytes.encode(Beginning { began: work.began, start: work.start }))
+  for change in work.edits { encoded.add_record(bytes.encode(change)) }
+  encoded
+}
+
+// Returns what to append to a journal whose last checksum is `checksum`.
+pub fn encode_edit(checksum: u32, change: Edit) -> Encoded {
+  var encoded = Encoded { bytes: [], checksum }
+  encoded.add_record(bytes.encode(change))
+  encoded
+}
+
+// What follows the last good record.
+pub type Ending =
+  | whole      // nothing
+  | cut_short  // part of one record, which can't have been acknowledged
+  | damaged    // bytes that can't be read, and may have held acknowledged edits
+
+pub data Replay { session: Session, ending: Ending }
+
+type Reader { rest: [u8], checksum: u32 = 0 }
+
+// Fails with how the journal ends if there's no further record.
+fn Reader.next_payload(edit self) -> List<u8> {
+  if @rest.is_empty() { fail Ending.whole }
+  size = @rest.le64(0) else fail Ending.cut_short
+  size_checksum = @rest.le32(8) else fail Ending.cut_short
+  if size_checksum != crc.crc32c(@checksum, @rest[..8]) { fail Ending.damaged }
+
+  payload_size = Size.of(size) else fail Ending.damaged
+  end = head_size + payload_size
+  checksum = @rest.le32(end) else fail Ending.cut_short
+  payload = copy @rest[head_size..end]
+  if checksum != crc.crc32c(size_checksum, payload) { fail Ending.damaged }
+
+  self = Reader { rest: @rest[end + tail_size..], checksum }
+  payload
+}
+
+// Makes a journal's edits in order, up to the first that can't be read. Returns none if not even
+// the beginning can be.
+pub fn replay(contents: [u8]) -> Replay? {
+  var reader = Reader { rest: try contents.strip_prefix(signature) }
+  first = reader.next_payload() catch _ { return none }
+  Beginning { began, start } = try bytes.try_decode<Beginning>(first)
+
+  var work = Session.new(began, start)
+  loop {
+    payload = reader.next_payload() catch ending { return Replay { session: work, ending } }
+    if bytes.try_decode<Edit>(payload) is some(change) and change.fits(work.text.size) {
+      work.apply(change)
+    } else {
+      return Replay { session: work, ending: :damaged }
+    }
+  }
+}
