@@ -1,0 +1,69 @@
+// Reads the lines that the user types.
+import ./lines { LineNumber, Range }
+
+pub type Command =
+  | print(Range?)
+  | append(line: List<u8>)
+  | insert(before: LineNumber, line: List<u8>)
+  | change(Range, line: List<u8>)
+  | delete(Range)
+  | help
+  | quit
+
+table Verb | letter: Str? | operands: Str | purpose: Str {
+  print    | "p"          | "[LINES]"     | "show the text, or some of its lines"
+  append   | "a"          | "TEXT"        | "add a line at the end"
+  insert   | "i"          | "LINE TEXT"   | "add a line before that one"
+  change   | "c"          | "LINES TEXT"  | "replace lines with one line"
+  delete   | "d"          | "LINES"       | "delete lines"
+  help     | "h"          | ""            | "show this list"
+  quit     | "q"          | ""            | "leave the editor"
+}
+
+fn Verb.usage(self) -> Text { "{@name} {@operands}".trim_end() }
+
+pub type Mistake = unknown_command | bad_operands(usage: Text)
+
+pub fn help() -> Text {
+  var text = ""
+  for verb in Verb.all {
+    text.add("{verb.letter else " "}  {verb.usage().pad_end(17)}  {verb.purpose}\n")
+  }
+
+  text + "LINES is a line's number, or a range such as 2,5.\n"
+}
+
+fn parse_number(word: [u8]) -> LineNumber? { LineNumber.of(try word.parse_digits(10)) }
+
+fn parse_range(word: [u8]) -> Range? {
+  (from, to) = word.cut(',')
+  first = try parse_number(from)
+  last = try parse_number(to else from)
+  if first <= last { Range { first, last } } else { none }
+}
+
+// A line's text begins after exactly one space, so that it can be indented.
+fn parse_operands(verb: Verb, operands: [u8]) -> Command? {
+  (place, text) = operands.cut(' ')
+  match verb {
+    :print if operands.trim().is_empty() => :print(none)
+    :print => :print(try parse_range(operands.trim()))
+    :append => :append(operands)
+    :insert => :insert(try parse_number(place), text else [])
+    :change => :change(try parse_range(place), text else [])
+    :delete => :delete(try parse_range(operands.trim()))
+    :help => alone(:help, operands)
+    :quit => alone(:quit, operands)
+  }
+}
+
+fn alone(take command: Command, operands: [u8]) -> Command? {
+  if operands.trim().is_empty() { command } else { none }
+}
+
+pub fn parse(typed: [u8]) -> Command {
+  (word, operands) = typed.trim_start().cut(' ')
+  verb = Verb.all.first_where(verb => word == verb.name.bytes or word == verb.letter?.bytes)
+    else fail Mistake.unknown_command
+  parse_operands(verb, operands else []) else fail Mistake.bad_operands(verb.usage())
+}
