@@ -1,0 +1,40 @@
+// Lays out text for the user.
+import ./lines
+
+// Escapes whatever a terminal would act on or couldn't show, apart from tabs.
+pub fn visible(text: [u8]) -> Text {
+  var shown = "", at = 0
+  while at < text.size {
+    if text.decode_char(at) is some((char, size))
+        and (char == '\t' or not char.is_unsafe_to_print()) {
+      shown.push_char(char)
+      at += size
+    } else {
+      shown.add("\\x{text[at].hex(2)}")
+      at += 1
+    }
+  }
+
+  shown
+}
+
+fn numbered_line(number: Int, line: [u8]) -> Text { "{"{number}".pad_start(4)}  {visible(line)}" }
+
+// Shows each line with its number, counting from `first`.
+pub fn listing(text: [u8], first: Int) -> Text {
+  var shown = "", rest = text, number = first
+  while not rest.is_empty() {
+    (line, following) = rest.cut('\n')
+    shown.add("{numbered_line(number, line.strip_suffix("\r") else line)}\n")
+    rest = following else []
+    number += 1
+  }
+
+  shown
+}
+
+pub fn line_count(text: [u8]) -> Text { lines.count(text).with_noun("line", "lines") }
+
+pub fn line_range(range: lines.Range) -> Text {
+  if range.first == range.last { "line {range.first}" } else { "lines {range.first},{range.last}" }
+}

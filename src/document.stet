@@ -1,0 +1,23 @@
+// The file that's being edited.
+import file_details
+import io
+import system
+
+// `name` is the file's name in `folder`.
+pub type Document { pub readonly folder: io.Folder, pub readonly name: Text }
+
+// The file needn't exist, but its folder has to. A symbolic link is resolved first, so that every
+// way to name a document leads to the same folder and name.
+pub fn Document.locate(named: Path) -> Document {
+  path = file_details.resolve_link(named)
+  name = path.name() else fail io.error(named, :is_folder)
+  Document {
+    folder: io.Folder.open_to_edit(path.parent() else "."),
+    name: system.decode_file_name(name.bytes),
+  }
+}
+
+// Returns none if the file is missing.
+pub fn Document.read(self) -> List<u8>? {
+  @folder.read(@name) catch io.Error { reason: :missing, .. } { return none }
+}

@@ -1,0 +1,65 @@
+// Carries out commands. Each one returns what to tell the user, or fails.
+import ./commands { Command }
+import ./display
+import ./document { Document }
+import ./lines { Range }
+import ./session { Edit, Session }
+
+// A command that can't be carried out as things stand.
+pub data Refusal { message: Text }
+
+pub type Editor { document: Document, session: Session }
+
+pub fn Editor.open(path: Path) -> Editor {
+  located = Document.locate(path)
+  Editor { session: Session.new(Clock.now(), located.read()), document: located }
+}
+
+pub fn Editor.greeting(self) -> Text {
+  size = if @session.start is some(text) { display.line_count(text) } else { "new file" }
+  "{display.visible(@document.name)}: {size}\n"
+}
+
+pub fn Editor.run(edit self, command: Command) -> Text {
+  match command {
+    :print(none) => display.listing(@session.text, 1)
+    :print(some(range)) => @print(range)
+    :append(line) => @insert(lines.count(@session.text) + 1, line)
+    :insert(before, line) => @insert(before, line)
+    :change(range, line) => @change(range, line)
+    :delete(range) => @delete(range)
+    :help => commands.help()
+    :quit => ""
+  }
+}
+
+fn Editor.check_line_exists(self, number: Int) {
+  if number > lines.count(@session.text) {
+    fail Refusal { message: "no such line: the text has {display.line_count(@session.text)}" }
+  }
+}
+
+fn Editor.print(self, range: Range) -> Text {
+  @check_line_exists(range.last)
+  display.listing(lines.slice(@session.text, range), range.first)
+}
+
+fn Editor.insert(edit self, before: lines.LineNumber, line: [u8]) -> Text {
+  @check_line_exists(before - 1)
+  @make(lines.insertion(@session.text, before - 1, line))
+  "inserted line {before}\n"
+}
+
+fn Editor.change(edit self, range: Range, line: [u8]) -> Text {
+  @check_line_exists(range.last)
+  @make(lines.replacement(@session.text, range, line))
+  "changed {display.line_range(range)}\n"
+}
+
+fn Editor.delete(edit self, range: Range) -> Text {
+  @check_line_exists(range.last)
+  @make(lines.deletion(@session.text, range))
+  "deleted {display.line_range(range)}\n"
+}
+
+fn Editor.make(edit self, take change: Edit) { @session.apply(change) }
