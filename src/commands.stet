@@ -7,17 +7,23 @@ pub type Command =
   | insert(before: LineNumber, line: List<u8>)
   | change(Range, line: List<u8>)
   | delete(Range)
+  | diff
+  | save
+  | overwrite
   | help
   | quit
 
-table Verb | letter: Str? | operands: Str | purpose: Str {
-  print    | "p"          | "[LINES]"     | "show the text, or some of its lines"
-  append   | "a"          | "TEXT"        | "add a line at the end"
-  insert   | "i"          | "LINE TEXT"   | "add a line before that one"
-  change   | "c"          | "LINES TEXT"  | "replace lines with one line"
-  delete   | "d"          | "LINES"       | "delete lines"
-  help     | "h"          | ""            | "show this list"
-  quit     | "q"          | ""            | "leave the editor"
+table Verb  | letter: Str? | operands: Str | purpose: Str {
+  print     | "p"          | "[LINES]"     | "show the text, or some of its lines"
+  append    | "a"          | "TEXT"        | "add a line at the end"
+  insert    | "i"          | "LINE TEXT"   | "add a line before that one"
+  change    | "c"          | "LINES TEXT"  | "replace lines with one line"
+  delete    | "d"          | "LINES"       | "delete lines"
+  diff      | none         | ""            | "show how the text differs from the file"
+  save      | "w"          | ""            | "write the text to the file, unless someone else has changed that"
+  overwrite | none         | ""            | "write the text to the file, whatever it holds"
+  help      | "h"          | ""            | "show this list"
+  quit      | "q"          | ""            | "leave the editor"
 }
 
 fn Verb.usage(self) -> Text { "{@name} {@operands}".trim_end() }
@@ -52,6 +58,9 @@ fn parse_operands(verb: Verb, operands: [u8]) -> Command? {
     :insert => :insert(try parse_number(place), text else [])
     :change => :change(try parse_range(place), text else [])
     :delete => :delete(try parse_range(operands.trim()))
+    :diff => alone(:diff, operands)
+    :save => alone(:save, operands)
+    :overwrite => alone(:overwrite, operands)
     :help => alone(:help, operands)
     :quit => alone(:quit, operands)
   }

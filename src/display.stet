@@ -1,4 +1,5 @@
 // Lays out text for the user.
+import diff
 import ./lines
 
 // Escapes whatever a terminal would act on or couldn't show, apart from tabs.
@@ -28,6 +29,25 @@ pub fn listing(text: [u8], first: Int) -> Text {
     shown.add("{numbered_line(number, line.strip_suffix("\r") else line)}\n")
     rest = following else []
     number += 1
+  }
+
+  shown
+}
+
+// Shows each line that only one of the texts has, with its number there. A line's ending is shown
+// unless it's a plain LF, since that may be all that differs.
+pub fn differences(before: [u8], after: [u8]) -> Text {
+  var shown = ""
+  for row in diff.lines(before, after, 0) {
+    number = match row.kind {
+      :removed => row.old_line
+      :added => row.new_line
+      :same | :collapsed => continue
+    }
+
+    (line, following) = row.text.cut('\n')
+    note = if following is none { " (no line ending)" } else { "" }
+    shown.add("  {row.kind.mark()}{numbered_line(number, line)}{note}\n")
   }
 
   shown

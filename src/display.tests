@@ -10,3 +10,12 @@ test "escapes and invalid bytes are spelled out" {
 test "no text can control the terminal" (text: List<u8>) {
   for char in visible(text).chars { expect char == '\t' or not char.is_unsafe_to_print() }
 }
+
+test "differences are numbered by the text that has them" {
+  expect differences("a\nb\nc\n", "b\nx\ny\n") == "  -   1  a\n  -   3  c\n  +   2  x\n  +   3  y\n"
+  expect differences("a\n", "a\n") == ""
+}
+
+test "a difference in line endings can be seen" {
+  expect differences("a\r\n", "a") == "  -   1  a\\x0d\n  +   1  a (no line ending)\n"
+}

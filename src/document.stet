@@ -1,10 +1,11 @@
 // The file that's being edited.
+import file_changes { Snapshot }
 import file_details
 import io
 import system
 
 // `name` is the file's name in `folder`.
-pub type Document { pub readonly folder: io.Folder, pub readonly name: Text }
+pub type Document { path: Path, pub readonly folder: io.Folder, pub readonly name: Text }
 
 // The file needn't exist, but its folder has to. A symbolic link is resolved first, so that every
 // way to name a document leads to the same folder and name.
@@ -12,6 +13,7 @@ pub fn Document.locate(named: Path) -> Document {
   path = file_details.resolve_link(named)
   name = path.name() else fail io.error(named, :is_folder)
   Document {
+    path,
     folder: io.Folder.open_to_edit(path.parent() else "."),
     name: system.decode_file_name(name.bytes),
   }
@@ -20,4 +22,9 @@ pub fn Document.locate(named: Path) -> Document {
 // Returns none if the file is missing.
 pub fn Document.read(self) -> List<u8>? {
   @folder.read(@name) catch io.Error { reason: :missing, .. } { return none }
+}
+
+// Saves atomically and durably. Fails with `changed` unless the file still holds `expected`.
+pub fn Document.replace(self, take expected: List<u8>?, text: [u8]) {
+  Snapshot { bytes: expected }.replace_if_unchanged(@path, text)
 }

@@ -28,6 +28,9 @@ pub fn Editor.run(edit self, command: Command) -> Text {
     :insert(before, line) => @insert(before, line)
     :change(range, line) => @change(range, line)
     :delete(range) => @delete(range)
+    :diff => @diff()
+    :save => @save(may_overwrite: false)
+    :overwrite => @save(may_overwrite: true)
     :help => commands.help()
     :quit => ""
   }
@@ -63,3 +66,21 @@ fn Editor.delete(edit self, range: Range) -> Text {
 }
 
 fn Editor.make(edit self, take change: Edit) { @session.apply(change) }
+
+fn Editor.diff(self) -> Text {
+  differences = display.differences(@document.read() else [], @session.text)
+  if differences.is_empty() { "no lines differ\n" } else { differences }
+}
+
+fn Editor.save(edit self, may_overwrite: Bool) -> Text {
+  file = @document.read()
+  if not may_overwrite and @session.verdict(file) is :in_conflict {
+    fail Refusal {
+      message: "not saved: the file has changed since this session began (see diff and overwrite)",
+    }
+  }
+
+  @document.replace(file, @session.text)
+  @session = Session.new(Clock.now(), @session.text)
+  "saved {display.line_count(@session.text)}\n"
+}

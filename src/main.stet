@@ -23,6 +23,7 @@ fn obey(edit open: Editor, typed: [u8]) -> commands.Command? {
       commands.Mistake(:unknown_command) => "unknown command: type help for a list"
       commands.Mistake(:bad_operands(usage)) => "usage: {usage}"
       Refusal(refusal) => refusal.message
+      io.Error(e) => e.unquoted()
     }
 
     io.print_error("jot: {message}")

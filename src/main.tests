@@ -1,5 +1,8 @@
 // These tests run the real main on a simulated machine.
-import server/scenarios { CommandResult, read_file, run_command }
+import server/scenarios {
+  CommandResult, HostProcess, becomes_true, read_file, remove_file, run_command, start_command,
+  write_file,
+}
 
 const original = "one\ntwo\nthree\n"
 
@@ -8,6 +11,21 @@ fn with_notes(scene: fn()) {
 }
 
 fn jot(input: Str) -> CommandResult { run_command("notes", input: input) }
+
+// Types a command, and waits for the next prompt.
+fn type_line(running: HostProcess, command: Str) {
+  prompts = running.stdout().count("> ")
+  running.type_text("{command}\r")
+  expect becomes_true(1m, () => running.stdout().count("> ") > prompts)
+}
+
+// Opens the notes at a terminal, types these commands, and leaves the editor running.
+fn start_jot(typed: [Str]) -> HostProcess {
+  running = start_command("notes", has_terminal: true)
+  expect becomes_true(1m, () => running.stdout().ends_with("> "))
+  for command in typed { type_line(running, command) }
+  running
+}
 
 test "edits change the text, and not the file" with scenarios {
   with_notes(() => {
@@ -60,5 +78,46 @@ test "a missing file is new, but a folder or a missing folder is refused" with s
     expect read_file("other") is none
     expect run_command(".") == CommandResult { exit_code: 2, stderr: "jot: .: it's a folder\n" }
     expect run_command("nowhere/notes").exit_code == 2
+  })
+}
+
+test "save writes the text, and diff shows what it would change" with scenarios {
+  with_notes(() => {
+    expect jot("delete 1\ndiff\nsave\ndiff\nappend four\nsave\n") == CommandResult {
+      stdout: """
+        notes: 3 lines
+        deleted line 1
+          -   1  one
+        saved 2 lines
+        no lines differ
+        inserted line 3
+        saved 3 lines
+
+        """,
+    }
+
+    expect read_file("notes") == "two\nthree\nfour\n"
+  })
+}
+
+test "save creates a new file" with scenarios {
+  with_notes(() => {
+    expect run_command("other", input: "append hello\nsave\n").exit_code == 0
+    expect read_file("other") == "hello\n"
+  })
+}
+
+test "only overwrite replaces a file that someone else has changed or removed" with scenarios {
+  with_notes(() => {
+    running = start_jot(["delete 1"])
+    if each(true, false) { write_file("notes", "theirs\n") } else { remove_file("notes") }
+    theirs = read_file("notes")
+
+    type_line(running, "save")
+    expect running.stderr().contains("not saved: the file has changed")
+    expect read_file("notes") == theirs
+
+    type_line(running, "overwrite")
+    expect read_file("notes") == "two\nthree\n"
   })
 }
