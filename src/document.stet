@@ -24,6 +24,18 @@ pub fn Document.read(self) -> List<u8>? {
   @folder.read(@name) catch io.Error { reason: :missing, .. } { return none }
 }
 
+// Like `read`, but what it returns will survive a power cut. Whoever wrote the file may not have
+// synced it, and then a recovery file is the only lasting copy.
+pub fn Document.read_durably(self) -> List<u8>? {
+  file = @folder.open(@name) catch io.Error { reason: :missing, .. } { return none }
+  contents = file.read_all()
+  file.sync()
+  @folder.sync()
+  contents
+}
+
+pub fn Document.error(self, reason: system.FsError) -> io.Error { @folder.error(@name, reason) }
+
 // Saves atomically and durably. Fails with `changed` unless the file still holds `expected`.
 pub fn Document.replace(self, take expected: List<u8>?, text: [u8]) {
   Snapshot { bytes: expected }.replace_if_unchanged(@path, text)

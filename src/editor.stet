@@ -1,14 +1,16 @@
 // Carries out commands. Each one returns what to tell the user, or fails.
+import io
 import ./commands { Command }
 import ./display
 import ./document { Document }
 import ./lines { Range }
+import ./recovery { Recorder }
 import ./session { Edit, Session }
 
 // A command that can't be carried out as things stand.
 pub data Refusal { message: Text }
 
-pub type Editor { document: Document, session: Session }
+pub type Editor { document: Document, session: Session, recorder: Recorder = Recorder.new() }
 
 pub fn Editor.open(path: Path) -> Editor {
   located = Document.locate(path)
@@ -65,7 +67,13 @@ fn Editor.delete(edit self, range: Range) -> Text {
   "deleted {display.line_range(range)}\n"
 }
 
-fn Editor.make(edit self, take change: Edit) { @session.apply(change) }
+fn Editor.make(edit self, change: Edit) {
+  @recorder.record(@document, @session, change) catch e {
+    fail Refusal { message: "not edited, since it couldn't be recorded: {e.unquoted()}" }
+  }
+
+  @session.apply(change)
+}
 
 fn Editor.diff(self) -> Text {
   differences = display.differences(@document.read() else [], @session.text)
@@ -82,5 +90,16 @@ fn Editor.save(edit self, may_overwrite: Bool) -> Text {
 
   @document.replace(file, @session.text)
   @session = Session.new(Clock.now(), @session.text)
+  _ = @recorder.finish(@document) catch e {
+    io.print_error("jot: the recovery file couldn't be removed: {e.unquoted()}")
+    true
+  }
+
   "saved {display.line_count(@session.text)}\n"
+}
+
+// Ends the session. Quitting never loses typing: what wasn't saved is offered the next time.
+pub fn Editor.close(edit self) -> Text {
+  if not @session.edits.is_empty() { @recorder.repair(@document, @session) }
+  if @recorder.finish(@document) { "your unsaved edits are kept for next time\n" } else { "" }
 }

@@ -1,8 +1,9 @@
 // These tests run the real main on a simulated machine.
 import server/scenarios {
   CommandResult, HostProcess, becomes_true, read_file, remove_file, run_command, start_command,
-  write_file,
+  write_file, main_host, power_loss, read_file_bytes, set_disk_fault,
 }
+import ./journal
 
 const original = "one\ntwo\nthree\n"
 
@@ -27,6 +28,19 @@ fn start_jot(typed: [Str]) -> HostProcess {
   running
 }
 
+// The files that the editor has left beside the notes.
+fn side_files() -> List<Text> {
+  main_host().edit_disk(disk => disk.files.keys()).filter(name => name.contains(".jot-"))
+}
+
+// The text that each recovery file replays as.
+fn recorded_texts() -> List<Text> {
+  side_files().filter(name => not name.ends_with(".draft")).map(name => {
+    replay = journal.replay(read_file_bytes(name) else []) else panic("{name} is unreadable")
+    replay.session.text.utf8_lossy()
+  })
+}
+
 test "edits change the text, and not the file" with scenarios {
   with_notes(() => {
     expect jot("append four\ninsert 1 zero\n\nchange 2,3 ONE\ndelete 3\nprint\nprint 2\n")
@@ -41,6 +55,7 @@ test "edits change the text, and not the file" with scenarios {
              2  ONE
              3  four
              2  ONE
+          your unsaved edits are kept for next time
 
           """,
       }
@@ -119,5 +134,62 @@ test "only overwrite replaces a file that someone else has changed or removed" w
 
     type_line(running, "overwrite")
     expect read_file("notes") == "two\nthree\n"
+  })
+}
+
+test "an acknowledged edit survives a power cut" with scenarios {
+  with_notes(() => {
+    _ = start_jot(["delete 1", "append four"])
+    power_loss()
+    expect recorded_texts() == ["two\nthree\nfour\n"]
+    expect read_file("notes") == original
+  })
+}
+
+test "nothing is left after looking, saving, or edits that cancel out" with scenarios {
+  with_notes(() => {
+    expect jot(each("print\n", "delete 1\nsave\n", "append x\ndelete 4\n")).exit_code == 0
+    expect side_files().is_empty()
+  })
+}
+
+test "an edit that can't be recorded isn't made, and later ones are" with scenarios {
+  with_notes(() => {
+    running = start_jot(["delete 1"])
+    set_disk_fault(each(scenarios.DiskFault.full, scenarios.DiskFault.error))
+    type_line(running, "append {"lost".repeat(1000)}")
+    expect running.stderr().contains("not edited, since it couldn't be recorded")
+    expect not running.stdout().contains("inserted")
+
+    set_disk_fault(:ok)
+    type_line(running, "append four")
+    power_loss()
+    expect recorded_texts() == ["two\nthree\nfour\n"]
+  })
+}
+
+test "a recovery file that someone removes or empties is written again" with scenarios {
+  with_notes(() => {
+    running = start_jot(["delete 1"])
+    if each(true, false) { remove_file(side_files()[0]) } else { write_file(side_files()[0], "") }
+    if each(true, false) {
+      type_line(running, "delete 1")
+      expect recorded_texts() == ["three\n"]
+    } else {
+      running.type_text("quit\r")
+      expect running.wait_for_exit(1m) == 0
+      expect recorded_texts() == ["two\nthree\n"]
+    }
+  })
+}
+
+test "quitting on a full disk keeps the edits that were acknowledged" with scenarios {
+  with_notes(() => {
+    running = start_jot(["delete 1"])
+    set_disk_fault(:full)
+    type_line(running, "append {"lost".repeat(1000)}")
+    running.type_text("quit\r")
+    expect running.wait_for_exit(1m) == 0
+    expect recorded_texts() == ["two\nthree\n"]
   })
 }

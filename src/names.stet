@@ -1,0 +1,32 @@
+// Names the files that lie beside a document. For notes.txt they are:
+//
+//     .notes.txt.jot-ID        a session's recovery file
+//     .notes.txt.jot-ID.draft  one that's still being written, and isn't yet a session
+import crc
+
+// This leaves room for what's added, within Linux's 255 bytes for a name.
+const longest_stem = 200
+const id_digits = 16
+const hex_digits = ascii_set("0123456789abcdef")
+
+pub table Kind | suffix: Str {
+  recovery     | ""
+  draft        | ".draft"
+}
+
+fn prefix(document: Str) -> Text {
+  if document.size <= longest_stem { return ".{document}.jot-" }
+  ".{document.first_bytes(longest_stem)}~{crc.crc64(0, document).hex(16)}.jot-"
+}
+
+pub fn fresh(document: Str, kind: Kind) -> Text {
+  id = Random.below(1 << 62)
+  "{prefix(document)}{id.hex(id_digits)}{kind.suffix}"
+}
+
+// Returns none if `name` isn't one of this document's files.
+pub fn kind_of(document: Str, name: Str) -> Kind? {
+  rest = try name.strip_prefix(prefix(document))
+  if rest.bytes.skip(0, hex_digits) != id_digits { return none }
+  Kind.all.first_where(kind => rest.bytes[id_digits..] == kind.suffix.bytes)
+}
