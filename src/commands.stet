@@ -10,6 +10,7 @@ pub type Command =
   | diff
   | save
   | overwrite
+  | sessions
   | help
   | quit
 
@@ -22,6 +23,7 @@ table Verb  | letter: Str? | operands: Str | purpose: Str {
   diff      | none         | ""            | "show how the text differs from the file"
   save      | "w"          | ""            | "write the text to the file, unless someone else has changed that"
   overwrite | none         | ""            | "write the text to the file, whatever it holds"
+  sessions  | none         | ""            | "look for abandoned sessions again"
   help      | "h"          | ""            | "show this list"
   quit      | "q"          | ""            | "leave the editor"
 }
@@ -61,6 +63,7 @@ fn parse_operands(verb: Verb, operands: [u8]) -> Command? {
     :diff => alone(:diff, operands)
     :save => alone(:save, operands)
     :overwrite => alone(:overwrite, operands)
+    :sessions => alone(:sessions, operands)
     :help => alone(:help, operands)
     :quit => alone(:quit, operands)
   }

@@ -4,6 +4,7 @@ import ./commands { Command }
 import ./display
 import ./document { Document }
 import ./lines { Range }
+import ./offers
 import ./recovery { Recorder }
 import ./session { Edit, Session }
 
@@ -17,9 +18,15 @@ pub fn Editor.open(path: Path) -> Editor {
   Editor { session: Session.new(Clock.now(), located.read()), document: located }
 }
 
-pub fn Editor.greeting(self) -> Text {
+pub fn Editor.greet(edit self) -> Text {
   size = if @session.start is some(text) { display.line_count(text) } else { "new file" }
-  "{display.visible(@document.name)}: {size}\n"
+  "{display.visible(@document.name)}: {size}\n{@list_sessions() else ""}"
+}
+
+fn Editor.list_sessions(edit self) -> Text? {
+  found = recovery.survey(@document, @recorder)
+  text = offers.describe_all(found, @document.read())
+  if text.is_empty() { none } else { text }
 }
 
 pub fn Editor.run(edit self, command: Command) -> Text {
@@ -33,6 +40,7 @@ pub fn Editor.run(edit self, command: Command) -> Text {
     :diff => @diff()
     :save => @save(may_overwrite: false)
     :overwrite => @save(may_overwrite: true)
+    :sessions => @list_sessions() else "no abandoned sessions\n"
     :help => commands.help()
     :quit => ""
   }

@@ -54,7 +54,7 @@ fn converse(edit open: Editor) -> u8 {
 
 fn edit_file(path: Path) -> u8 {
   var open = Editor.open(path)
-  io.write_stdout(open.greeting())
+  io.write_stdout(open.greet())
   exit_code = converse(edit open)
   io.write_stdout(open.close())
   exit_code

@@ -3,6 +3,7 @@ import server/scenarios {
   CommandResult, HostProcess, becomes_true, read_file, remove_file, run_command, start_command,
   write_file, main_host, power_loss, read_file_bytes, set_disk_fault,
 }
+import time
 import ./journal
 
 const original = "one\ntwo\nthree\n"
@@ -26,6 +27,29 @@ fn start_jot(typed: [Str]) -> HostProcess {
   expect becomes_true(1m, () => running.stdout().ends_with("> "))
   for command in typed { type_line(running, command) }
   running
+}
+
+// Types these commands, and then loses the terminal.
+fn abandon(typed: [Str]) {
+  running = start_jot(typed)
+  running.signal(:hup)
+  expect running.wait_for_exit(1m) is not none
+}
+
+// What the editor says on opening, after its first line. Today's times are left out.
+fn offered() -> Text {
+  ran = jot("")
+  expect ran.exit_code == 0 and ran.stderr == ""
+  (_, rest) = ran.stdout.cut('\n')
+  var text = ""
+  for line in (rest else "").lines() {
+    (before, moment) = line.cut_text("{time.date(Clock.now())} ")
+    text.add(
+      if moment is some(clock) { "{before}TODAY{clock["00:00 UTC".size..]}\n" } else { "{line}\n" }
+    )
+  }
+
+  text
 }
 
 // The files that the editor has left beside the notes.
@@ -191,5 +215,85 @@ test "quitting on a full disk keeps the edits that were acknowledged" with scena
     running.type_text("quit\r")
     expect running.wait_for_exit(1m) == 0
     expect recorded_texts() == ["two\nthree\n"]
+  })
+}
+
+test "a session is safe to resume while the file is as it started" with scenarios {
+  with_notes(() => {
+    abandon(["delete 1", "append four"])
+    for _ in 0..2 {
+      expect offered() == """
+        session 1, from TODAY, 2 edits: safe to resume
+          saving it would change the file:
+          -   1  one
+          +   3  four
+
+        """
+    }
+
+    expect read_file("notes") == original
+  })
+}
+
+test "a session is in conflict once the file has changed" with scenarios {
+  with_notes(() => {
+    abandon(["delete 1"])
+    write_file("notes", "one\ntwo\n3\n")
+    expect offered() == """
+      session 1, from TODAY, 1 edit: in conflict
+        since it began, the file has changed:
+        -   3  three
+        +   3  3
+        saving it would change the file:
+        -   1  one
+        -   3  3
+        +   2  three
+
+      """
+
+    remove_file("notes")
+    expect offered().contains("in conflict\n  since it began, the file has been removed\n")
+    expect read_file("notes") is none
+  })
+}
+
+test "a session is discarded only once the file is exactly its text" with scenarios {
+  with_notes(() => {
+    abandon(["delete 1"])
+    for nearly in ["two\nthree", "two\r\nthree\r\n", "two\nthree\n\n", "two \nthree\n", ""] {
+      write_file("notes", nearly)
+      expect offered().contains("in conflict")
+    }
+
+    write_file("notes", "two\nthree\n")
+    expect offered() == "the session from TODAY is already saved, and has been discarded\n"
+    expect side_files().is_empty()
+    expect jot("sessions\n").stdout == "notes: 2 lines\nno abandoned sessions\n"
+  })
+}
+
+test "a session that's open elsewhere is left alone, even if it's already saved" with scenarios {
+  with_notes(() => {
+    running = start_jot(["append x", "delete 4", "sessions"])
+    expect running.stdout().contains("no abandoned sessions")
+    expect offered() == "1 session is open elsewhere\n"
+    expect recorded_texts() == [original]
+  })
+}
+
+test "damaged recovery files are kept, and a dead editor's draft isn't" with scenarios {
+  with_notes(() => {
+    abandon(["append x", "delete 4"])
+    name = side_files()[0]
+    write_file(name, concat([read_file_bytes(name) else [], "this was once an edit"]))
+    write_file(".notes.jot-0000000000000001", "junk")
+    write_file(".notes.jot-0000000000000002.draft", "jot rec")
+    expect offered() == """
+      left alone: .notes.jot-0000000000000001: it's damaged, or isn't a recovery file
+      session 1, from TODAY, 2 edits: already saved
+        the rest of its recovery file is damaged, and may have held more edits
+
+      """
+    expect side_files().sorted() == [".notes.jot-0000000000000001", name]
   })
 }

@@ -39,7 +39,7 @@ fn Recorder.rewrite(edit self, document: Document, work: Session) {
   encoded = journal.encode(work)
   draft = new_draft(document)
   name = @publish(document, draft, encoded.bytes) catch e {
-    document.folder.remove(draft.name, durable: false) catch _ {}  // The next run tries again.
+    draft.remove_draft(document) catch _ {}  // The next run tries again.
     fail e
   }
 
@@ -51,10 +51,15 @@ fn Recorder.rewrite(edit self, document: Document, work: Session) {
 
 // A draft is private, whatever the document's mode, since it has typing that nobody has shared.
 fn new_draft(document: Document) -> Held {
-  name = names.fresh(document.name, :draft)
-  file = document.folder.create_new(name, replacing: none, mode: 0o600)
-  file.lock()
-  Held { name, file }
+  loop {
+    name = names.fresh(document.name, :draft)
+    file = document.folder.create_new(name, replacing: none, mode: 0o600)
+    file.lock()
+
+    // Until it was locked, another editor could take it for a leftover and remove it.
+    draft = Held { name, file }
+    if draft.is_in_place(document.folder) { return draft }
+  }
 }
 
 // Fills the draft, renames it, and returns its new name, which isn't yet durable.
@@ -90,5 +95,7 @@ pub fn Recorder.repair(edit self, document: Document, work: Session) {
 pub fn Recorder.finish(edit self, document: Document) -> Bool {
   @checksum = none
   held = @held.take() else return false
-  held.is_in_place(document.folder) and not held.discard_if_saved(document)
+  if not held.is_in_place(document.folder) { return false }
+  replay = journal.replay(held.file.read_all()) else return true
+  not held.discard_if_saved(document, replay)
 }

@@ -1,6 +1,6 @@
 // Recovery files. An editor holds an exclusive flock on its own for as long as it runs. The kernel
 // lets go of that however the editor ends, so a file that can be locked has been abandoned.
-part recorder
+part recorder, abandoned
 
 import io
 import ./document { Document }
@@ -8,7 +8,7 @@ import ./journal
 import ./names
 import ./session { Edit, Session }
 
-// A recovery file that this editor has locked.
+// A recovery file or a draft that this editor has locked.
 type Held { name: Text, file: io.File }
 
 // Whether the name still leads to this file. Anyone may have removed or replaced it.
@@ -16,13 +16,15 @@ fn Held.is_in_place(self, folder: io.Folder) -> Bool {
   folder.stat(@name) is some(named) and named.is_same_file(@file.stat())
 }
 
-// Removes the file if replaying all of it gives exactly what the document holds. This is the only
-// way in which a session is discarded without the user's asking.
-fn Held.discard_if_saved(self, document: Document) -> Bool {
-  replay = journal.replay(@file.read_all()) else return false
+// Removes the file if `replay`, which was read from it, has all of its edits and gives exactly what
+// the document holds. This is the only way in which a session is discarded unasked.
+fn Held.discard_if_saved(self, document: Document, replay: journal.Replay) -> Bool {
   if replay.ending is :damaged { return false }
   if replay.session.verdict(document.read_durably()) is not :already_saved { return false }
 
   document.folder.remove(@name)
   true
 }
+
+// A draft has no edit that isn't also in a recovery file, or in a running editor.
+fn Held.remove_draft(self, document: Document) { document.folder.remove(@name, durable: false) }

@@ -1,0 +1,69 @@
+// Finds the sessions that other runs have left behind.
+part of recovery
+
+// A session that no editor had open when it was found. `stat` is its file's at that time.
+pub type Abandoned { name: Text, stat: io.Stat, pub readonly replay: journal.Replay }
+
+pub data Survey {
+  abandoned: List<Abandoned> = [],  // the oldest first
+  discarded: List<Moment> = [],     // when each of the sessions that were already saved began
+  open_elsewhere: Size = 0,
+  problems: List<Text> = [],  // files that have been left as they are, and why
+}
+
+// Returns none if the file has gone. Fails with `busy` if another editor has it.
+fn hold(document: Document, name: Str, shared: Bool, wait: Duration) -> Held? {
+  file = document.folder.open(name) catch io.Error { reason: :missing, .. } { return none }
+  file.lock(wait, shared)
+
+  // Its owner may have saved and removed it, just before letting go.
+  held = Held { name, file }
+  if held.is_in_place(document.folder) { held } else { none }
+}
+
+// Replays every abandoned session of the document, and discards those that are already saved.
+pub fn survey(document: Document, own: Recorder) -> Survey {
+  var found = Survey {}
+  for name in document.folder.list_names() {
+    kind = names.kind_of(document.name, name) else continue
+    if own.held is some(held) and held.name == name { continue }
+
+    found.examine(document, name, kind) catch e {
+      if e.reason is not :busy {
+        found.problems.push(e.unquoted())
+      } else if kind is :recovery {
+        found.open_elsewhere += 1
+      }
+    }
+  }
+
+  found.abandoned.sort_by(each_one => each_one.replay.session.began)
+  found
+}
+
+fn Survey.examine(edit self, document: Document, name: Str, kind: names.Kind) {
+  // The lock is shared, so that two editors which open at once don't take each other for its owner.
+  held = hold(document, name, shared: true, wait: 0s) else return
+  match kind {
+    :draft => held.remove_draft(document)
+    :recovery => @examine_session(document, held)
+  }
+}
+
+fn Survey.examine_session(edit self, document: Document, held: Held) {
+  replay = journal.replay(held.file.read_all()) else {
+    @problems.push("{document.folder.name_of(held.name)}: it's damaged, or isn't a recovery file")
+    return
+  }
+
+  is_discarded = held.discard_if_saved(document, replay) catch e {
+    @problems.push(e.unquoted())
+    false
+  }
+
+  if is_discarded {
+    @discarded.push(replay.session.began)
+  } else {
+    @abandoned.push(Abandoned { name: held.name, stat: held.file.stat(), replay })
+  }
+}

@@ -1,0 +1,51 @@
+// Describes abandoned sessions to the user.
+import time
+import ./display
+import ./journal { Replay }
+import ./recovery { Survey }
+
+fn time_of(moment: Moment) -> Text {
+  clock = time.time_of_day(moment)
+  "{time.date(moment)} {clock.hour.zero_pad(2)}:{clock.minute.zero_pad(2)} UTC"
+}
+
+// `file` is what the document holds now. The sessions are numbered from 1.
+pub fn describe_all(found: Survey, file: [u8]?) -> Text {
+  var text = ""
+  for began in found.discarded {
+    text.add("the session from {time_of(began)} is already saved, and has been discarded\n")
+  }
+
+  for problem in found.problems { text.add("left alone: {display.visible(problem)}\n") }
+  if found.open_elsewhere > 0 {
+    text.add("{found.open_elsewhere.with_noun("session is", "sessions are")} open elsewhere\n")
+  }
+
+  for index, offer in found.abandoned { text.add(describe(index + 1, offer.replay, file)) }
+  text
+}
+
+fn describe(number: Int, replay: Replay, file: [u8]?) -> Text {
+  work = replay.session
+  verdict = work.verdict(file)
+  edits = work.edits.size.with_noun("edit", "edits")
+  var text = "session {number}, from {time_of(work.began)}, {edits}: {verdict.description}\n"
+  if replay.ending is :damaged {
+    text.add("  the rest of its recovery file is damaged, and may have held more edits\n")
+  }
+
+  if verdict is :in_conflict { text.add(outside_changes(work.start, file)) }
+  text + section("saving it would change the file:", file else [], work.text)
+}
+
+fn outside_changes(start: [u8]?, file: [u8]?) -> Text {
+  match (start, file) {
+    (some(before), some(now)) => section("since it began, the file has changed:", before, now)
+    (none, some(_)) => "  since it began, the file has been created\n"
+    (_, none) => "  since it began, the file has been removed\n"
+  }
+}
+
+fn section(heading: Str, before: [u8], after: [u8]) -> Text {
+  if before == after { "" } else { "  {heading}\n{display.differences(before, after)}" }
+}
