@@ -67,3 +67,39 @@ fn Survey.examine_session(edit self, document: Document, held: Held) {
     @abandoned.push(Abandoned { name: held.name, stat: held.file.stat(), replay })
   }
 }
+
+// An editor that's only looking holds its lock briefly, so it's worth waiting for.
+const take_over_wait = 2s
+
+// Another editor has the session, or has had it since the user was shown it.
+pub data Taken {}
+
+// Locks the session's file, provided that it's still as it was found.
+fn Abandoned.take_over(self, document: Document) -> Held {
+  locked = hold(
+    document,
+    @name,
+    shared: false,
+    wait: take_over_wait,
+  ) catch io.Error { reason: :busy, .. } {
+    none
+  }
+
+  held = take locked else fail Taken {}
+  if held.file.stat() != @stat { fail Taken {} }
+  held
+}
+
+pub fn Abandoned.discard(self, document: Document) {
+  held = @take_over(document)
+  document.folder.remove(held.name)
+}
+
+// Returns a recorder that carries the session on. It has no checksum, so it copies the file before
+// it adds to it: the run that was cut off may have left bytes that never reached the disk.
+pub fn Abandoned.resume(self, document: Document) -> Recorder {
+  held = @take_over(document)
+
+  // A copy would drop the damaged part, which only the user may decide to do.
+  if @replay.ending is :damaged { Recorder.new() } else { Recorder { held, size: @stat.size } }
+}

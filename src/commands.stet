@@ -10,7 +10,10 @@ pub type Command =
   | diff
   | save
   | overwrite
+  | revert
   | sessions
+  | resume(session: Int)
+  | discard(session: Int)
   | help
   | quit
 
@@ -23,7 +26,10 @@ table Verb  | letter: Str? | operands: Str | purpose: Str {
   diff      | none         | ""            | "show how the text differs from the file"
   save      | "w"          | ""            | "write the text to the file, unless someone else has changed that"
   overwrite | none         | ""            | "write the text to the file, whatever it holds"
+  revert    | none         | ""            | "throw away this session's edits, and read the file again"
   sessions  | none         | ""            | "look for abandoned sessions again"
+  resume    | none         | "SESSION"     | "carry on with an abandoned session"
+  discard   | none         | "SESSION"     | "throw an abandoned session away"
   help      | "h"          | ""            | "show this list"
   quit      | "q"          | ""            | "leave the editor"
 }
@@ -63,7 +69,10 @@ fn parse_operands(verb: Verb, operands: [u8]) -> Command? {
     :diff => alone(:diff, operands)
     :save => alone(:save, operands)
     :overwrite => alone(:overwrite, operands)
+    :revert => alone(:revert, operands)
     :sessions => alone(:sessions, operands)
+    :resume => :resume(try parse_number(operands.trim()))
+    :discard => :discard(try parse_number(operands.trim()))
     :help => alone(:help, operands)
     :quit => alone(:quit, operands)
   }

@@ -5,13 +5,18 @@ import ./display
 import ./document { Document }
 import ./lines { Range }
 import ./offers
-import ./recovery { Recorder }
+import ./recovery { Abandoned, Recorder }
 import ./session { Edit, Session }
 
 // A command that can't be carried out as things stand.
 pub data Refusal { message: Text }
 
-pub type Editor { document: Document, session: Session, recorder: Recorder = Recorder.new() }
+pub type Editor {
+  document: Document,
+  session: Session,
+  recorder: Recorder = Recorder.new(),
+  offered: Map<Int, Abandoned> = Map(),  // by the numbers that the user was last shown
+}
 
 pub fn Editor.open(path: Path) -> Editor {
   located = Document.locate(path)
@@ -26,6 +31,8 @@ pub fn Editor.greet(edit self) -> Text {
 fn Editor.list_sessions(edit self) -> Text? {
   found = recovery.survey(@document, @recorder)
   text = offers.describe_all(found, @document.read())
+  @offered.clear()
+  for index, offer in take found.abandoned { @offered[index + 1] = offer }
   if text.is_empty() { none } else { text }
 }
 
@@ -40,7 +47,10 @@ pub fn Editor.run(edit self, command: Command) -> Text {
     :diff => @diff()
     :save => @save(may_overwrite: false)
     :overwrite => @save(may_overwrite: true)
+    :revert => @revert()
     :sessions => @list_sessions() else "no abandoned sessions\n"
+    :resume(number) => @resume(number)
+    :discard(number) => @discard(number)
     :help => commands.help()
     :quit => ""
   }
@@ -104,6 +114,37 @@ fn Editor.save(edit self, may_overwrite: Bool) -> Text {
   }
 
   "saved {display.line_count(@session.text)}\n"
+}
+
+fn Editor.revert(edit self) -> Text {
+  file = @document.read()
+  @recorder.discard(@document)
+  @session = Session.new(Clock.now(), file)
+  "reverted to the file's {display.line_count(@session.text)}\n"
+}
+
+fn Editor.offer(self, number: Int) -> read Abandoned {
+  @offered.get(number) else fail Refusal { message: "no such session: type sessions for a list" }
+}
+
+fn Editor.resume(edit self, number: Int) -> Text {
+  offer = @offer(number)
+  if not @session.edits.is_empty() {
+    fail Refusal { message: "not resumed: save or revert your own edits first" }
+  }
+
+  verdict = offer.replay.session.verdict(@document.read())
+  (@recorder, @session) = (offer.resume(@document), offer.replay.session)
+  _ = @offered.swap_remove(number)
+
+  warning = if verdict is :in_conflict { ", in conflict with the file" } else { "" }
+  "resumed session {number}: {display.line_count(@session.text)}{warning}\n"
+}
+
+fn Editor.discard(edit self, number: Int) -> Text {
+  @offer(number).discard(@document)
+  _ = @offered.swap_remove(number)
+  "discarded session {number}\n"
 }
 
 // Ends the session. Quitting never loses typing: what wasn't saved is offered the next time.

@@ -7,6 +7,7 @@ import system
 import unix { Terminal }
 import ./commands
 import ./editor { Editor, Refusal }
+import ./recovery
 
 // A line editor that recovers unsaved typing. Type help in it for a list of commands.
 data Options { file: cli.File }
@@ -23,6 +24,7 @@ fn obey(edit open: Editor, typed: [u8]) -> commands.Command? {
       commands.Mistake(:unknown_command) => "unknown command: type help for a list"
       commands.Mistake(:bad_operands(usage)) => "usage: {usage}"
       Refusal(refusal) => refusal.message
+      recovery.Taken(_) => "that session has been taken up elsewhere: type sessions for a new list"
       io.Error(e) => e.unquoted()
     }
 

@@ -227,6 +227,7 @@ test "a session is safe to resume while the file is as it started" with scenario
           saving it would change the file:
           -   1  one
           +   3  four
+        type resume or discard, and a session's number
 
         """
     }
@@ -248,6 +249,7 @@ test "a session is in conflict once the file has changed" with scenarios {
         -   1  one
         -   3  3
         +   2  three
+      type resume or discard, and a session's number
 
       """
 
@@ -292,8 +294,91 @@ test "damaged recovery files are kept, and a dead editor's draft isn't" with sce
       left alone: .notes.jot-0000000000000001: it's damaged, or isn't a recovery file
       session 1, from TODAY, 2 edits: already saved
         the rest of its recovery file is damaged, and may have held more edits
+      type resume or discard, and a session's number
 
       """
     expect side_files().sorted() == [".notes.jot-0000000000000001", name]
+  })
+}
+
+test "a session can be resumed, lost again, resumed and saved" with scenarios {
+  with_notes(() => {
+    abandon(["delete 1"])
+    abandon(["resume 1", "append four"])
+    expect offered().starts_with("session 1, from TODAY, 2 edits: safe to resume\n")
+    expect jot("resume 1\n").stdout
+      .ends_with("resumed session 1: 3 lines\nyour unsaved edits are kept for next time\n")
+    expect read_file("notes") == original
+
+    expect jot("resume 1\nsave\n").exit_code == 0
+    expect read_file("notes") == "two\nthree\nfour\n"
+    expect side_files().is_empty()
+  })
+}
+
+test "a resumed session that's in conflict takes an overwrite" with scenarios {
+  with_notes(() => {
+    abandon(["delete 1"])
+    write_file("notes", "theirs\n")
+    refused = jot("resume 1\nsave\n")
+    expect refused.exit_code == 1 and refused.stdout.contains("2 lines, in conflict with the file")
+    expect read_file("notes") == "theirs\n"
+
+    expect jot("resume 1\noverwrite\n").exit_code == 0
+    expect read_file("notes") == "two\nthree\n"
+  })
+}
+
+test "sessions are numbered from the oldest, and only the named one goes" with scenarios {
+  with_notes(() => {
+    for line in ["a", "b", "c"] { abandon(["change 1,3 {line}"]) }
+    ran = jot("discard 1\nresume 3\nrevert\nprint 1\ndiscard 3\n")
+    expect ran.stdout.ends_with(
+      "discarded session 1\nresumed session 3: 1 line\nreverted to the file's 3 lines\n   1  one\n"
+    )
+    expect ran.stderr == "jot: no such session: type sessions for a list\n"
+    expect recorded_texts() == ["b\n"]
+  })
+}
+
+test "resuming doesn't replace edits of one's own" with scenarios {
+  with_notes(() => {
+    abandon(["delete 1"])
+    expect jot("delete 3\nresume 1\n").stderr.contains("save or revert your own edits first")
+    expect recorded_texts().sorted() == ["one\ntwo\n", "two\nthree\n"]
+  })
+}
+
+test "a session that was taken up since it was shown can't be resumed or discarded" with scenarios {
+  with_notes(() => {
+    abandon(["delete 1"])
+    late = start_jot([])
+    if each(true, false) {
+      abandon(["resume 1", "append four"])
+    } else {
+      _ = start_jot(["resume 1"])
+    }
+
+    before = recorded_texts()
+    type_line(late, each("resume 1", "discard 1"))
+    expect late.stderr().contains("that session has been taken up elsewhere")
+    expect recorded_texts() == before
+  })
+}
+
+test "resuming drops a torn end, but leaves a damaged file as it is" with scenarios {
+  with_notes(() => {
+    abandon(["delete 1"])
+    name = side_files()[0]
+    is_damaged = each(true, false)
+    spoiled = concat([
+      read_file_bytes(name) else [],
+      if is_damaged { "this was once an edit" } else { "torn" },
+    ])
+    write_file(name, spoiled)
+
+    expect jot("resume 1\nappend four\nsave\n").exit_code == 0
+    expect read_file("notes") == "two\nthree\nfour\n"
+    expect read_file_bytes(name) == if is_damaged { some(spoiled) } else { none }
   })
 }

@@ -99,3 +99,9 @@ pub fn Recorder.finish(edit self, document: Document) -> Bool {
   replay = journal.replay(held.file.read_all()) else return true
   not held.discard_if_saved(document, replay)
 }
+
+// Removes the recovery file, whatever it holds.
+pub fn Recorder.discard(edit self, document: Document) {
+  if @held is some(held) and held.is_in_place(document.folder) { document.folder.remove(held.name) }
+  self = Recorder.new()
+}
