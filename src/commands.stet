@@ -12,6 +12,7 @@ pub type Command =
   | overwrite
   | revert
   | sessions
+  | history(session: Int?)
   | resume(session: Int)
   | discard(session: Int)
   | help
@@ -28,6 +29,7 @@ table Verb  | letter: Str? | operands: Str | purpose: Str {
   overwrite | none         | ""            | "write the text to the file, whatever it holds"
   revert    | none         | ""            | "throw away this session's edits, and read the file again"
   sessions  | none         | ""            | "look for abandoned sessions again"
+  history   | none         | "[SESSION]"   | "show your edits, or an abandoned session's, in order"
   resume    | none         | "SESSION"     | "carry on with an abandoned session"
   discard   | none         | "SESSION"     | "throw an abandoned session away"
   help      | "h"          | ""            | "show this list"
@@ -71,6 +73,8 @@ fn parse_operands(verb: Verb, operands: [u8]) -> Command? {
     :overwrite => alone(:overwrite, operands)
     :revert => alone(:revert, operands)
     :sessions => alone(:sessions, operands)
+    :history if operands.trim().is_empty() => :history(none)
+    :history => :history(try parse_number(operands.trim()))
     :resume => :resume(try parse_number(operands.trim()))
     :discard => :discard(try parse_number(operands.trim()))
     :help => alone(:help, operands)

@@ -1,6 +1,7 @@
 // Lays out text for the user.
 import diff
 import ./lines
+import ./session { Session }
 
 // Escapes whatever a terminal would act on or couldn't show, apart from tabs.
 pub fn visible(text: [u8]) -> Text {
@@ -35,8 +36,9 @@ pub fn listing(text: [u8], first: Int) -> Text {
 }
 
 // Shows each line that only one of the texts has, with its number there. A line's ending is shown
-// unless it's a plain LF, since that may be all that differs.
-pub fn differences(before: [u8], after: [u8]) -> Text {
+// unless it's a plain LF, since that may be all that differs. If the texts are excerpts,
+// `lines_above` says how many lines come before them.
+pub fn differences(before: [u8], after: [u8], lines_above: Size = 0) -> Text {
   var shown = ""
   for row in diff.lines(before, after, 0) {
     number = match row.kind {
@@ -47,7 +49,24 @@ pub fn differences(before: [u8], after: [u8]) -> Text {
 
     (line, following) = row.text.cut('\n')
     note = if following is none { " (no line ending)" } else { "" }
-    shown.add("  {row.kind.mark()}{numbered_line(number, line)}{note}\n")
+    shown.add("  {row.kind.mark()}{numbered_line(lines_above + number, line)}{note}\n")
+  }
+
+  shown
+}
+
+// Shows the lines that each edit deleted and inserted, as they were numbered at the time.
+pub fn history(work: Session) -> Text {
+  if work.edits.is_empty() { return "no edits\n" }
+
+  var shown = "", then = Session.new(work.began, work.start)
+  for index, change in work.edits {
+    // An edit begins inside a line if it finishes one that had no ending.
+    from = then.text[..change.at].find_last('\n').map(at => at + 1) else 0
+    before = then.text[from..change.at + change.deleted]
+    after = concat([then.text[from..change.at], change.inserted])
+    shown.add("edit {index + 1}:\n{differences(before, after, lines.count(then.text[..from]))}")
+    then.apply(change)
   }
 
   shown

@@ -49,6 +49,8 @@ pub fn Editor.run(edit self, command: Command) -> Text {
     :overwrite => @save(may_overwrite: true)
     :revert => @revert()
     :sessions => @list_sessions() else "no abandoned sessions\n"
+    :history(none) => display.history(@session)
+    :history(some(number)) => display.history(@offer(number).replay.session)
     :resume(number) => @resume(number)
     :discard(number) => @discard(number)
     :help => commands.help()

@@ -227,7 +227,7 @@ test "a session is safe to resume while the file is as it started" with scenario
           saving it would change the file:
           -   1  one
           +   3  four
-        type resume or discard, and a session's number
+        type history, resume or discard, and a session's number
 
         """
     }
@@ -249,7 +249,7 @@ test "a session is in conflict once the file has changed" with scenarios {
         -   1  one
         -   3  3
         +   2  three
-      type resume or discard, and a session's number
+      type history, resume or discard, and a session's number
 
       """
 
@@ -294,7 +294,7 @@ test "damaged recovery files are kept, and a dead editor's draft isn't" with sce
       left alone: .notes.jot-0000000000000001: it's damaged, or isn't a recovery file
       session 1, from TODAY, 2 edits: already saved
         the rest of its recovery file is damaged, and may have held more edits
-      type resume or discard, and a session's number
+      type history, resume or discard, and a session's number
 
       """
     expect side_files().sorted() == [".notes.jot-0000000000000001", name]
@@ -380,5 +380,27 @@ test "resuming drops a torn end, but leaves a damaged file as it is" with scenar
     expect jot("resume 1\nappend four\nsave\n").exit_code == 0
     expect read_file("notes") == "two\nthree\nfour\n"
     expect read_file_bytes(name) == if is_damaged { some(spoiled) } else { none }
+  })
+}
+
+test "history shows the edits in the order they were made" with scenarios {
+  with_notes(() => {
+    write_file("notes", "one\ntwo\nthree")
+    abandon(["append four", "change 2 2", "delete 1,2"])
+    expected = """
+      edit 1:
+        -   3  three (no line ending)
+        +   3  three
+        +   4  four
+      edit 2:
+        -   2  two
+        +   2  2
+      edit 3:
+        -   1  one
+        -   2  2
+
+      """
+    expect jot("history\nhistory 1\n").stdout.ends_with("no edits\n{expected}")
+    expect jot("resume 1\nhistory\n").stdout.contains(expected)
   })
 }

@@ -22,7 +22,10 @@ pub fn describe_all(found: Survey, file: [u8]?) -> Text {
   }
 
   for index, offer in found.abandoned { text.add(describe(index + 1, offer.replay, file)) }
-  if not found.abandoned.is_empty() { text.add("type resume or discard, and a session's number\n") }
+  if not found.abandoned.is_empty() {
+    text.add("type history, resume or discard, and a session's number\n")
+  }
+
   text
 }
 
