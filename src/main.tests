@@ -3,6 +3,9 @@ import server/scenarios {
   CommandResult, HostProcess, becomes_true, read_file, remove_file, run_command, start_command,
   write_file, main_host, power_loss, read_file_bytes, set_disk_fault,
 }
+import io
+import sim
+import tasks
 import time
 import ./journal
 
@@ -402,5 +405,123 @@ test "history shows the edits in the order they were made" with scenarios {
       """
     expect jot("history\nhistory 1\n").stdout.ends_with("no edits\n{expected}")
     expect jot("resume 1\nhistory\n").stdout.contains(expected)
+  })
+}
+
+// The notes after appending the first `count` of the lines a, b and c.
+fn with_appended(count: Int) -> Text { "{original}{"a\nb\nc\n".first_bytes(2 * count)}" }
+
+// Does what the user would do next, and checks that it gets back the acknowledged lines. The one
+// after them may have been recorded too.
+fn expect_recovery_of(acknowledged: Int) {
+  ran = jot("resume 1\nsave\n")
+  expect ran.stderr
+    == if ran.stdout.contains("session 1") {
+      ""
+    } else {
+      "jot: no such session: type sessions for a list\n"
+    }
+
+  saved = read_file("notes")
+  expect saved == with_appended(acknowledged) or saved == with_appended(acknowledged + 1)
+
+  // A power cut can bring back a file whose removal was interrupted, for the next run to tidy. Only
+  // one that has been garbled is left for the user to discard.
+  power_loss()
+  _ = offered()
+  expect read_file("notes") == saved
+  for name in side_files() {
+    expect journal.replay(read_file_bytes(name) else [])?.ending == :damaged
+  }
+}
+
+test "whatever fails, acknowledged edits are recovered and the file is unchanged" with scenarios {
+  with_notes(() => {
+    ran = simulate(() => jot("append a\nappend b\nappend c\n"))
+    if each(true, false) { power_loss() }
+    expect read_file("notes") == original
+    expect_recovery_of(ran.stdout.count("inserted line"))
+  })
+}
+
+test "whatever fails in resuming and saving, nothing acknowledged is lost" with scenarios {
+  with_notes(() => {
+    abandon(["append a"])
+    ran = simulate(() => jot("resume 1\nappend b\nsave\n"))
+    if each(true, false) { power_loss() }
+    expect read_file("notes") == with_appended(2)
+      or (read_file("notes") == original and not ran.stdout.contains("saved 5 lines"))
+    expect_recovery_of(1 + ran.stdout.count("inserted line"))
+  })
+}
+
+test "a session that's carried on after a failure survives the next power cut" with scenarios {
+  with_notes(() => {
+    abandon(["append a"])
+    _ = simulate(() => jot("resume 1\nappend {"b".repeat(5000)}\n"))
+    _ = start_jot(["resume 1", "append c"])
+    before = recorded_texts()
+    power_loss()
+    expect recorded_texts() == before and before.any(text => text.ends_with("\nc\n"))
+  })
+}
+
+test "a session isn't lost to a matching file that was never synced" with scenarios {
+  with_notes(() => {
+    abandon(["append a"])
+    main_host().run_function(() => io.save("notes", with_appended(1), durable: false))
+    _ = simulate(() => jot(""))
+    power_loss()
+    expect read_file("notes") == with_appended(1) or recorded_texts() == [with_appended(1)]
+  })
+}
+
+// Whether a line is in the file, or in a session that can be recovered.
+fn is_kept(line: Str) -> Bool {
+  (recorded_texts() + [read_file("notes") else ""]).any(text => text.lines().has(line))
+}
+
+table Visit | before: Str  | after: Str {
+  edits     | ""           | ""
+  saves     | ""           | "save\n"
+  resumes   | "resume 1\n" | "save\n"
+}
+
+// Appends a line. The run may be refused only for what another editor has done.
+fn Visit.run(self, line: Str) -> Bool {
+  ran = jot("{@before}append {line}\n{@after}")
+  refusals = ["changed", "taken up elsewhere", "no such session"]
+  expect ran.exit_code == 0
+    or (ran.exit_code == 1 and refusals.any(why => ran.stderr.contains(why)))
+  expect not ran.stdout.contains("left alone") and not ran.stderr.contains("not edited")
+  ran.stdout.contains("inserted line")
+}
+
+test "an editor can run at any point in another's work" with scenarios {
+  set_time_limit(120s)
+  with_notes(() => {
+    abandon(["append old"])
+    (first, second, operation) = (each(Visit.all), each(Visit.all), each(1..=130))
+    (has_first, has_second) = sim.pause_at_file_operation(
+      operation,
+      10s,  // A save that's held up for a minute gives up with `busy`.
+      () => first.run("first"),
+      _ => second.run("second"),
+    )
+
+    if operation == 130 { expect has_second is none }  // So no operation was left out.
+    expect is_kept("old")
+    expect is_kept("first") == has_first
+    expect is_kept("second") == (has_second == true)
+  })
+}
+
+test "three editors at once lose no acknowledged line" with scenarios {
+  with_notes(() => {
+    abandon(["append old"])
+    visits = [Visit.resumes, Visit.resumes, Visit.saves]
+    acknowledged = simulate(only: [], () => tasks.map_index(3, i => visits[i].run("line {i}")))
+    expect is_kept("old")
+    for i, was_acknowledged in acknowledged { expect is_kept("line {i}") == was_acknowledged }
   })
 }
