@@ -37,6 +37,13 @@ fn Editor.list_sessions(edit self) -> Text? {
 }
 
 pub fn Editor.run(edit self, command: Command) -> Text {
+  // An edit is acknowledged only once it has been recorded.
+  claim if succeeds and command is :append(_) | :insert(_, _) | :change(_, _) | :delete(_) {
+    Recorder.record returned _
+  }
+
+  claim before Editor.save(_, may_overwrite) { may_overwrite == (command is :overwrite) }
+
   match command {
     :print(none) => display.listing(@session.text, 1)
     :print(some(range)) => @print(range)
@@ -88,6 +95,12 @@ fn Editor.delete(edit self, range: Range) -> Text {
 }
 
 fn Editor.make(edit self, change: Edit) {
+  claim if succeeds {
+    @session.edits == old @session.edits + [change] and Recorder.record(change: change) returned _
+  } else {
+    @session == old @session
+  }
+
   @recorder.record(@document, @session, change) catch e {
     fail Refusal { message: "not edited, since it couldn't be recorded: {e.unquoted()}" }
   }
@@ -101,6 +114,14 @@ fn Editor.diff(self) -> Text {
 }
 
 fn Editor.save(edit self, may_overwrite: Bool) -> Text {
+  // What's saved is the session's text, and a plain save replaces nothing that the session lacks.
+  claim before Document.replace(_, replaced, text) {
+    text == old @session.text
+      and (may_overwrite or replaced == old @session.start or replaced == old @session.text)
+  }
+
+  claim if succeeds { Document.replace returned _ }
+
   file = @document.read()
   if not may_overwrite and @session.verdict(file) is :in_conflict {
     fail Refusal {

@@ -2,12 +2,49 @@
 //
 // Reads commands from standard input, and passes them to the editor.
 import cli
+import file_changes
 import io
 import system
 import unix { Terminal }
 import ./commands
+import ./document { Document }
 import ./editor { Editor, Refusal }
 import ./recovery
+
+// The document is written only while a save or an overwrite that the user typed is carried out.
+claim before Document.replace(_, _, _) inside obey {
+  last commands.parse returned command and command is :save | :overwrite
+}
+
+claim never uses file_changes.Snapshot.replace_if_unchanged except [Document.replace]
+
+// A recovery file is removed only when the user asks, or when `discard_if_saved` finds it saved.
+claim before recovery.Abandoned.discard(_, _) inside obey {
+  last commands.parse returned :discard(_)
+}
+
+claim before recovery.Recorder.discard(_, _) inside obey { last commands.parse returned :revert }
+
+claim never uses io.Folder.remove except [
+  recovery.Abandoned.discard,
+  recovery.Recorder.discard,
+  recovery.Held.discard_if_saved,
+  recovery.Held.remove_draft,
+]
+
+// Nothing else changes a file, but for the three functions that write a recovery file.
+claim never uses files except [
+  files.read,
+  io.Folder.open_to_edit,
+  io.Folder.sync,
+  io.Folder.remove,
+  io.File.sync,
+  io.File.lock,
+  file_changes.Snapshot.replace_if_unchanged,
+  recovery.new_draft,
+  recovery.Recorder.publish,
+  recovery.Recorder.append,
+]
 
 // A line editor that recovers unsaved typing. Type help in it for a list of commands.
 data Options { file: cli.File }

@@ -10,6 +10,10 @@ pub fn Recorder.new() -> Recorder { Recorder {} }
 
 // Durably records `change` as the next edit of `work`.
 pub fn Recorder.record(edit self, document: Document, work: Session, change: Edit) {
+  claim if succeeds {
+    last Recorder.append(change: appended) returned _ and appended == change
+  }
+
   @append(document, change) catch _ {
     // Whatever was wrong with that file, a new one doesn't depend on it.
     @rewrite(document, work)
@@ -19,6 +23,13 @@ pub fn Recorder.record(edit self, document: Document, work: Session, change: Edi
 
 // Fails with `changed` if there's no sound file to add to.
 fn Recorder.append(edit self, document: Document, change: Edit) {
+  claim if succeeds { io.File.add returned _ }
+  claim after io.File.add(written, _) returned _ {
+    if succeeds {
+      any io.File.sync(synced) returned _ { synced.name == written.name }
+    }
+  }
+
   (some(held), some(checksum)) = (@held, @checksum.take()) else fail document.error(:changed)
   added = journal.encode_edit(checksum, change)
   held.file.add(added.bytes)

@@ -19,6 +19,13 @@ fn Held.is_in_place(self, folder: io.Folder) -> Bool {
 // Removes the file if `replay`, which was read from it, has all of its edits and gives exactly what
 // the document holds. This is the only way in which a session is discarded unasked.
 fn Held.discard_if_saved(self, document: Document, replay: journal.Replay) -> Bool {
+  claim before io.Folder.remove(_, name, _) {
+    name == @name
+      and replay.ending is not :damaged
+      and last Document.read_durably returned some(saved)
+      and saved == session.replayed(replay.session.start else [], replay.session.edits)
+  }
+
   if replay.ending is :damaged { return false }
   if replay.session.verdict(document.read_durably()) is not :already_saved { return false }
 
