@@ -22,3 +22,8 @@ printf 'append b\nsave\n' | "$PROGRAM" link > out
 printf 'a\377\r\nb\r\n' | cmp - real/latin
 [ -L link ] || fail "the link was replaced"
 [ "$(stat -c %a real/latin)" = 640 ] || fail "the mode changed"
+
+# A session that began through the link is found by the file's own name.
+printf 'append c\n' | "$PROGRAM" link > out
+"$PROGRAM" real/latin < /dev/null > out
+expect_text out 'safe to resume'
