@@ -10,6 +10,7 @@ pub type Document { path: Path, pub readonly folder: io.Folder, pub readonly nam
 // The file needn't exist, but its folder has to. A symbolic link is resolved first, so that every
 // way to name a document leads to the same folder and name.
 pub fn Document.locate(named: Path) -> Document {
+  if named.display().ends_with("/") { fail io.error(named, :is_folder) }
   path = file_details.resolve_link(named)
   name = path.name() else fail io.error(named, :is_folder)
   Document {

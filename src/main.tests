@@ -119,6 +119,7 @@ test "a missing file is new, but a folder or a missing folder is refused" with s
     expect run_command("other") == CommandResult { stdout: "other: new file\n" }
     expect read_file("other") is none
     expect run_command(".") == CommandResult { exit_code: 2, stderr: "jot: .: it's a folder\n" }
+    expect run_command("other/").stderr == "jot: other/: it's a folder\n"
     expect run_command("nowhere/notes").exit_code == 2
   })
 }
