@@ -61,7 +61,7 @@ pub fn Editor.run(edit self, command: Command) -> Text {
     :resume(number) => @resume(number)
     :discard(number) => @discard(number)
     :help => commands.help()
-    :quit => ""
+    :quit => @prepare_to_quit()
   }
 }
 
@@ -170,8 +170,17 @@ fn Editor.discard(edit self, number: Int) -> Text {
   "discarded session {number}\n"
 }
 
+// If the recovery file has gone and can't be written again, this editor has the only copy.
+fn Editor.prepare_to_quit(edit self) -> Text {
+  @recorder.repair(@document, @session) catch e {
+    fail Refusal { message: "your unsaved edits can't be kept: {e.unquoted()}" }
+  }
+
+  ""
+}
+
 // Ends the session. Quitting never loses typing: what wasn't saved is offered the next time.
 pub fn Editor.close(edit self) -> Text {
-  if not @session.edits.is_empty() { @recorder.repair(@document, @session) }
+  @recorder.repair(@document, @session)
   if @recorder.finish(@document) { "your unsaved edits are kept for next time\n" } else { "" }
 }

@@ -80,7 +80,11 @@ fn converse(edit open: Editor) -> u8 {
   var input = io.stdin()
   loop {
     if is_interactive { io.write_stdout("> ") }
-    typed = input.read_line() else return 0
+    typed = input.read_line() else {
+      if is_interactive { io.write_stdout("\n") }
+      return 0
+    }
+
     if typed.trim().is_empty() { continue }
 
     match obey(edit open, typed) {

@@ -222,6 +222,21 @@ test "quitting on a full disk keeps the edits that were acknowledged" with scena
   })
 }
 
+test "quit is refused while the editor has the only copy of the edits" with scenarios {
+  with_notes(() => {
+    running = start_jot(["delete 1"])
+    remove_file(side_files()[0])
+    set_disk_fault(:error)
+    type_line(running, "quit")
+    expect running.stderr().contains("your unsaved edits can't be kept")
+
+    set_disk_fault(:ok)
+    running.close_input()
+    expect running.wait_for_exit(1m) == 0
+    expect recorded_texts() == ["two\nthree\n"]
+  })
+}
+
 test "a session is safe to resume while the file is as it started" with scenarios {
   with_notes(() => {
     abandon(["delete 1", "append four"])

@@ -90,6 +90,7 @@ fn Recorder.publish(self, document: Document, draft: Held, contents: [u8]) -> Te
 // Makes sure that the recovery file is still there with all of `work`, before it's left behind. If
 // the disk allows, that also drops what a refused edit has left at its end.
 pub fn Recorder.repair(edit self, document: Document, work: Session) {
+  if work.edits.is_empty() { return }
   extra = if @held is some(held) and held.is_in_place(document.folder) {
     Size.of(held.file.size() - @size)
   } else {
