@@ -14,3 +14,24 @@
 4. A plain save never overwrites changes that someone else made to the file.
 5. A session that's open in another editor is left alone.
 6. An edit changes only the lines that I named.
+
+## Other rules that a user would notice
+- The recovery file for notes.txt is `.notes.txt.jot-ID`, and only its owner can read it. It's made
+  at the first edit, so a folder that can't be written allows looking but not editing.
+- A `.draft` beside it is a recovery file that was still being written. The next run removes it.
+- Sessions go with the document's name, after symbolic links are resolved. They don't follow a
+  rename or a hard link.
+- The edit that was under way at a crash or a disk failure may be recovered too, though it was never
+  acknowledged.
+- A recovery file with bytes that can't be read, as a power cut may leave, is offered up to that
+  point, and stays until the user discards it, even once it has been resumed and saved. One whose
+  beginning can't be read is reported by name and left alone.
+- A recovery file that's removed or cut during a session is written again at the next edit or on
+  leaving. If that fails, so does `quit`, but Ctrl-D leaves anyway.
+- A session can't be resumed over unsaved edits. Nor can it be resumed or discarded if another
+  editor has taken it up since it was listed.
+- A save replaces the file by a rename. It keeps the mode, and other hard links keep the old text.
+  Another program's write in the instant before that rename can't be seen.
+- A document may hold any bytes. Control characters and invalid UTF-8 are shown as `\xNN`.
+- A line that the editor writes always has an ending: CR LF if the first line has that, or else LF.
+- Linux cuts a line that's typed at a terminal to 4,095 bytes. Piped lines have no limit.
