@@ -77,7 +77,10 @@ Commands can be piped in, and then the first one that fails ends the run with ex
   at each file operation, and the kill and the hangup are also tried for real.
 - That editors which run at once leave each other's sessions alone, and lose no saved line.
 - That recovery files and drafts are never mistaken for the document or for each other.
-- Reading commands, the bytes of a new line, and all that's displayed.
+- That the replay which decides a removal is that file's own, and that a recovery file which is
+  written again keeps all of its edits.
+- Reading commands and passing on their line numbers, the bytes of a new line, and all that's
+  displayed.
 
 That an edit lies within the text is checked on every call.
 
