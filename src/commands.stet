@@ -49,6 +49,38 @@ pub fn help() -> Text {
   text + "LINES is a line's number, or a range such as 2,5.\n"
 }
 
+spec fn spells_number(word: [u8], number: Int) -> Bool {
+  word.parse_digits(10) is some(n) and n == number
+}
+
+spec fn spells_range(word: [u8], range: Range) -> Bool {
+  (from, to) = word.cut(',')
+  spells_number(from, range.first) and spells_number(to else from, range.last)
+}
+
+// Whether this is how the README says to type the command. Those that only show something are left
+// out.
+spec fn spells(typed: [u8], command: Command) -> Bool {
+  (word, rest) = typed.trim_start().cut(' ')
+  operands = rest else []
+  (place, text) = operands.cut(' ')
+  match command {
+    :append(line) => word is "append" | "a" and line == operands
+    :insert(before, line) =>
+      word is "insert" | "i" and spells_number(place, before) and line == (text else [])
+    :change(range, line) =>
+      word is "change" | "c" and spells_range(place, range) and line == (text else [])
+    :delete(range) => word is "delete" | "d" and spells_range(operands.trim(), range)
+    :save => word is "save" | "w"
+    :overwrite => word is "overwrite"
+    :revert => word is "revert"
+    :resume(number) => word is "resume" and spells_number(operands.trim(), number)
+    :discard(number) => word is "discard" and spells_number(operands.trim(), number)
+    :quit => word is "quit" | "q"
+    :print(_) | :diff | :sessions | :history(_) | :help => true
+  }
+}
+
 fn parse_number(word: [u8]) -> LineNumber? { LineNumber.of(try word.parse_digits(10)) }
 
 fn parse_range(word: [u8]) -> Range? {
@@ -87,6 +119,8 @@ fn alone(take command: Command, operands: [u8]) -> Command? {
 }
 
 pub fn parse(typed: [u8]) -> Command {
+  claim if succeeds { spells(typed, result) }
+
   (word, operands) = typed.trim_start().cut(' ')
   verb = Verb.all.first_where(verb => word == verb.name.bytes or word == verb.letter?.bytes)
     else fail Mistake.unknown_command

@@ -36,10 +36,46 @@ fn Editor.list_sessions(edit self) -> Text? {
   if text.is_empty() { none } else { text }
 }
 
+// Whether this is an edit command, and the text has the lines that it names.
+spec fn is_possible_edit(command: Command, text: [u8]) -> Bool {
+  match command {
+    :append(_) => true
+    :insert(before, _) => before <= lines.number_of_lines(text) + 1
+    :change(range, _) | :delete(range) => range.last <= lines.number_of_lines(text)
+    else => false
+  }
+}
+
+// Whether `change` is what the command asks to be done to the text.
+spec fn asks_for(command: Command, text: [u8], change: Edit) -> Bool {
+  match command {
+    :append(line) =>
+      change.at == text.size and lines.inserts(text, lines.number_of_lines(text), line, change)
+    :insert(before, line) => lines.inserts(text, before - 1, line, change)
+    :change(range, line) => lines.replaces(text, range, line, change)
+    :delete(range) => lines.deletes(text, range, change)
+    else => false
+  }
+}
+
 pub fn Editor.run(edit self, command: Command) -> Text {
-  // An edit is acknowledged only once it has been recorded.
+  // An edit command makes the one edit that it asks for, and only once that has been recorded.
   claim if succeeds and command is :append(_) | :insert(_, _) | :change(_, _) | :delete(_) {
-    Recorder.record returned _
+    @session.edits.last() is some(change)
+      and asks_for(command, old @session.text, change)
+      and @session.follows(old @session, change)
+      and Recorder.record(change: change) returned _
+  }
+
+  // It's refused only if a line is missing or it can't be recorded.
+  claim if command is :append(_) | :insert(_, _) | :change(_, _) | :delete(_) {
+    succeeds == (is_possible_edit(command, old @session.text) and Recorder.record never failed)
+  }
+
+  // Nothing else touches the session, but for a save, a revert or a resume that succeeds.
+  claim if fails
+      or command is :print(_) | :diff | :sessions | :history(_) | :discard(_) | :help | :quit {
+    @session == old @session
   }
 
   claim before Editor.save(_, may_overwrite) { may_overwrite == (command is :overwrite) }
@@ -66,6 +102,8 @@ pub fn Editor.run(edit self, command: Command) -> Text {
 }
 
 fn Editor.check_line_exists(self, number: Int) {
+  claim fails == (number > lines.number_of_lines(@session.text))
+
   if number > lines.count(@session.text) {
     fail Refusal { message: "no such line: the text has {display.line_count(@session.text)}" }
   }
@@ -96,7 +134,7 @@ fn Editor.delete(edit self, range: Range) -> Text {
 
 fn Editor.make(edit self, change: Edit) {
   claim if succeeds {
-    @session.edits == old @session.edits + [change] and Recorder.record(change: change) returned _
+    @session.follows(old @session, change) and Recorder.record(change: change) returned _
   } else {
     @session == old @session
   }

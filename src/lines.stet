@@ -19,9 +19,54 @@ spec fn is_past_lines(text: [u8], n: Int, at: Int) -> Bool {
     }
 }
 
+// Whether the text is empty or ends with a line's ending.
+spec fn is_finished(text: [u8]) -> Bool { text.size == 0 or text[text.size - 1] == '\n' }
+
+pub spec fn number_of_lines(text: [u8]) -> Int {
+  line_feeds(text) + if is_finished(text) { 0 } else { 1 }
+}
+
+// CR LF if the first line ends with that, or else LF.
+spec fn ending_of(text: [u8]) -> [u8] {
+  is_crlf = any at in 1..text.size {
+    text[at - 1] == '\r' and text[at] == '\n' and not text[..at].has('\n')
+  }
+
+  if is_crlf { ['\r', '\n'] } else { ['\n'] }
+}
+
+// Whether `change` deletes exactly these lines.
+spec fn covers(text: [u8], range: Range, change: Edit) -> Bool {
+  is_past_lines(text, range.first - 1, change.at)
+    and is_past_lines(text, range.last, change.at + change.deleted)
+}
+
+// Whether `change` only adds `line` after the first `n` lines, and finishes the one above if need
+// be.
+pub spec fn inserts(text: [u8], n: Int, line: [u8], change: Edit) -> Bool {
+  is_past_lines(text, n, change.at)
+    and change.deleted == 0
+    and change.inserted
+      == if is_finished(text[..change.at]) {
+        line + ending_of(text)
+      } else {
+        ending_of(text) + line + ending_of(text)
+      }
+}
+
+pub spec fn deletes(text: [u8], range: Range, change: Edit) -> Bool {
+  covers(text, range, change) and change.inserted.is_empty()
+}
+
+pub spec fn replaces(text: [u8], range: Range, line: [u8], change: Edit) -> Bool {
+  covers(text, range, change) and change.inserted == line + ending_of(text)
+}
+
 fn has_unfinished_line(text: [u8]) -> Bool { text.last() is some(byte) and byte != '\n' }
 
 pub fn count(text: [u8]) -> Size {
+  claim result == number_of_lines(text)
+
   text.count(byte => byte == '\n') + if has_unfinished_line(text) { 1 } else { 0 }
 }
 
@@ -45,6 +90,8 @@ fn offset_past(text: [u8], n: Int) -> Size {
 
 // A new line ends as the text's first line does.
 fn line_ending(text: [u8]) -> Str {
+  claim result.bytes == ending_of(text)
+
   if text.find('\n') is some(at) and text[..at].ends_with("\r") { "\r\n" } else { "\n" }
 }
 
@@ -54,7 +101,7 @@ pub fn slice(text: [u8], range: Range) -> [u8] {
 
 // Inserts a line after the first `n` lines.
 pub fn insertion(text: [u8], n: Size, line: [u8]) -> Edit {
-  claim is_past_lines(text, n, result.at) and result.deleted == 0
+  claim inserts(text, n, line, result)
 
   at = offset_past(text, n)
   ending = line_ending(text)
@@ -63,9 +110,7 @@ pub fn insertion(text: [u8], n: Size, line: [u8]) -> Edit {
 }
 
 pub fn deletion(text: [u8], range: Range) -> Edit {
-  claim is_past_lines(text, range.first - 1, result.at)
-  claim is_past_lines(text, range.last, result.at + result.deleted)
-  claim result.inserted.is_empty()
+  claim deletes(text, range, result)
 
   at = offset_past(text, range.first - 1)
   Edit { at, deleted: offset_past(text, range.last) - at, inserted: [] }
@@ -73,8 +118,7 @@ pub fn deletion(text: [u8], range: Range) -> Edit {
 
 // This is one edit and not two, so that a crash can't keep the deletion without the insertion.
 pub fn replacement(text: [u8], range: Range, line: [u8]) -> Edit {
-  claim is_past_lines(text, range.first - 1, result.at)
-  claim is_past_lines(text, range.last, result.at + result.deleted)
+  claim replaces(text, range, line, result)
 
   Edit { ..deletion(text, range), inserted: concat([line, line_ending(text)]) }
 }

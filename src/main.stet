@@ -53,6 +53,15 @@ Options is cli.Cli { file as "FILE" }
 
 // Carries out one line of input. Returns none if that failed, once it has said why.
 fn obey(edit open: Editor, typed: [u8]) -> commands.Command? {
+  claim before Editor.run(_, command) {
+    last commands.parse(typed) returned parsed and parsed == command
+  }
+
+  claim Editor.run.calls.size <= 1
+
+  // Nothing is acknowledged until the command has succeeded.
+  claim before io.write_stdout(shown) { last Editor.run returned reply and shown == reply.bytes }
+
   (command, reply) = {
     parsed = commands.parse(typed)
     (parsed, open.run(parsed))

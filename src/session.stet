@@ -35,10 +35,14 @@ pub fn Session.new(began: Moment, take start: List<u8>?) -> Session {
   Session { began, start, edits: [], text }
 }
 
+// Whether this is `earlier` with one more edit.
+pub spec fn Session.follows(self, earlier: Session, change: Edit) -> Bool {
+  @began == earlier.began and @start == earlier.start and @edits == earlier.edits + [change]
+}
+
 pub fn Session.apply(edit self, take change: Edit) {
   require change.fits(@text.size)
-  claim @began == old @began and @start == old @start
-  claim @edits == old @edits + [old change]
+  claim @follows(old self, old change)
 
   @text.replace_range(change.at, change.at + change.deleted, change.inserted)
   @edits.push(change)
