@@ -1,6 +1,8 @@
 // Finds lines in a text, and turns changes to lines into edits. A text is any bytes. A line ends
 // with LF, which the last one may lack.
-import ./session { Edit }
+part lines_proofs
+
+import ./session { Edit, edited }
 
 pub type LineNumber = Int where it >= 1
 
