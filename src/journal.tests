@@ -1,3 +1,5 @@
+import codec
+
 data DrawnEdit { at: u8, deleted: u8, inserted: List<u8> }
 
 // Returns a session as it was at first, and then after each edit.
@@ -86,4 +88,20 @@ test "an edit outside the text is damage, even with a good checksum" {
 test "whatever follows a journal, its edits are kept" (junk: List<u8>) {
   work = sample_stages()[3]
   expect replay(encode(work).bytes + junk) is some(found) and found.session == work
+}
+
+// The writer and the reader could change together, and strand the files that users already have.
+test "a recovery file from the first version still replays" {
+  records = codec.from_hex(
+    [
+      "16000000000000001dc33bbb82f461e76a486f6e650a74776f0a1eb9430bd8606406b67bc6670c0000000000",
+      "000009ea793383ad42faa6bbd00442320a049c0a9d8c0a000000000000005e5256bb83ad42faa6bbd0004004",
+      "a0f3f508",
+    ].join("")
+  ) else panic("that isn't hex")
+
+  expect replay(concat(["jot recovery file 1\n", records])) is some(found)
+    and found.ending == :whole
+    and found.session.start == "one\ntwo\n".bytes
+    and found.session.text == "2\n".bytes
 }

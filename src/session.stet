@@ -28,6 +28,11 @@ pub type Session {
 }
   claim @text == replayed(@start else [], @edits)
 
+  // Each edit was within the text as it then stood, so none is skipped.
+  claim every i, change in @edits {
+    change.at + change.deleted <= replayed(@start else [], @edits[..i]).size
+  }
+
 pub fn Session.new(began: Moment, take start: List<u8>?) -> Session {
   claim result.began == began and result.start == old start and result.edits.is_empty()
 
@@ -38,6 +43,11 @@ pub fn Session.new(began: Moment, take start: List<u8>?) -> Session {
 // Whether this is `earlier` with one more edit.
 pub spec fn Session.follows(self, earlier: Session, change: Edit) -> Bool {
   @began == earlier.began and @start == earlier.start and @edits == earlier.edits + [change]
+}
+
+// Whether this began as `earlier` did, and has all of its edits in order, before any others.
+pub spec fn Session.includes(self, earlier: Session) -> Bool {
+  @began == earlier.began and @start == earlier.start and earlier.edits.is_prefix_of(@edits)
 }
 
 pub fn Session.apply(edit self, take change: Edit) {
