@@ -4,11 +4,19 @@ part of recovery
 // A session that no editor had open when it was found. `stat` is its file's at that time.
 pub type Abandoned { name: Text, stat: io.Stat, pub readonly replay: journal.Replay }
 
+pub spec fn Abandoned.belongs_to(self, document: Document) -> Bool {
+  names.kind_of(document.name, @name) == :recovery
+}
+
 pub data Survey {
   abandoned: List<Abandoned> = [],  // the oldest first
   discarded: List<Moment> = [],     // when each of the sessions that were already saved began
   open_elsewhere: Size = 0,
   problems: List<Text> = [],  // files that have been left as they are, and why
+}
+
+pub spec fn Survey.belongs_to(self, document: Document) -> Bool {
+  every offer in @abandoned { offer.belongs_to(document) }
 }
 
 // Returns none if the file has gone. Fails with `busy` if another editor has it.
@@ -23,8 +31,12 @@ fn hold(document: Document, name: Str, shared: Bool, wait: Duration) -> Held? {
 
 // Replays every abandoned session of the document, and discards those that are already saved.
 pub fn survey(document: Document, own: Recorder) -> Survey {
+  claim if succeeds { result.belongs_to(document) }
+
   var found = Survey {}
   for name in document.folder.list_names() {
+    invariant found.belongs_to(document)
+
     kind = names.kind_of(document.name, name) else continue
     if own.held is some(held) and held.name == name { continue }
 
@@ -42,6 +54,8 @@ pub fn survey(document: Document, own: Recorder) -> Survey {
 }
 
 fn Survey.examine(edit self, document: Document, name: Str, kind: names.Kind) {
+  proved require names.kind_of(document.name, name) == kind
+
   // The lock is shared, so that two editors which open at once don't take each other for its owner.
   held = hold(document, name, shared: true, wait: 0s) else return
   match kind {
@@ -51,6 +65,8 @@ fn Survey.examine(edit self, document: Document, name: Str, kind: names.Kind) {
 }
 
 fn Survey.examine_session(edit self, document: Document, held: Held) {
+  proved require held.is_a(:recovery, document)
+
   replay = journal.replay(held.file.read_all()) else {
     @problems.push("{document.folder.name_of(held.name)}: it's damaged, or isn't a recovery file")
     return
@@ -91,6 +107,10 @@ fn Abandoned.take_over(self, document: Document) -> Held {
 }
 
 pub fn Abandoned.discard(self, document: Document) {
+  proved require @belongs_to(document)
+  claim before io.Folder.remove(_, name, _) { name == @name }
+  claim if succeeds { io.Folder.remove returned _ }
+
   held = @take_over(document)
   document.folder.remove(held.name)
 }

@@ -17,6 +17,8 @@ pub type Editor {
   recorder: Recorder = Recorder.new(),
   offered: Map<Int, Abandoned> = Map(),  // by the numbers that the user was last shown
 }
+  claim @recorder.belongs_to(@document)
+  claim every _, offer in @offered { offer.belongs_to(@document) }
 
 pub fn Editor.open(path: Path) -> Editor {
   located = Document.locate(path)

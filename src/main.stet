@@ -32,18 +32,26 @@ claim never uses io.Folder.remove except [
   recovery.Held.remove_draft,
 ]
 
-// Nothing else changes a file, but for the three functions that write a recovery file.
+// Each function that's let off here has claims about the files that it changes.
+claim never uses io.Folder.open_to_edit except [Document.locate]
+claim never uses io.Folder.create_new except [recovery.new_draft]
+claim never uses io.Folder.rename except [recovery.Recorder.publish]
+claim never uses io.Folder.rename_new except [recovery.Recorder.publish]
+claim never uses io.File.add except [recovery.Recorder.publish, recovery.Recorder.append]
+
+// Nothing else changes a file, or unlocks one that's still open.
 claim never uses files except [
   files.read,
   io.Folder.open_to_edit,
   io.Folder.sync,
   io.Folder.remove,
+  io.Folder.create_new,
+  io.Folder.rename,
+  io.Folder.rename_new,
+  io.File.add,
   io.File.sync,
   io.File.lock,
   file_changes.Snapshot.replace_if_unchanged,
-  recovery.new_draft,
-  recovery.Recorder.publish,
-  recovery.Recorder.append,
 ]
 
 // A line editor that recovers unsaved typing. Type help in it for a list of commands.
@@ -113,6 +121,9 @@ fn edit_file(path: Path) -> u8 {
 }
 
 fn main() -> u8 {
+  // So every claim that speaks of a document speaks of the same one.
+  claim Document.locate.calls.size <= 1
+
   options = cli.read<Options>("jot") catch e { return cli.report(e) }
   edit_file(options.file.path()) catch e {
     io.report(2, "jot: {system.unquoted_line(e.unquoted())}")

@@ -541,3 +541,12 @@ test "three editors at once lose no acknowledged line" with scenarios {
     for i, was_acknowledged in acknowledged { expect is_kept("line {i}") == was_acknowledged }
   })
 }
+
+test "a document that's named like its own draft isn't removed" with scenarios {
+  name = "{".".repeat(201)}~3726016316771171.jot-3034100000000000.draft"  // It has its own CRC.
+  with_notes(() => {
+    write_file(name, original)
+    expect run_command(name).exit_code == 0
+    expect read_file(name) == original
+  })
+}

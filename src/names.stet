@@ -20,12 +20,25 @@ fn prefix(document: Str) -> Text {
 }
 
 pub fn fresh(document: Str, kind: Kind) -> Text {
-  id = Random.below(1 << 62)
-  "{prefix(document)}{id.hex(id_digits)}{kind.suffix}"
+  // A later run will know the file for what it is.
+  claim kind_of(document, result) == kind
+
+  loop {
+    id = Random.below(1 << 62)
+    name = "{prefix(document)}{id.hex(id_digits)}{kind.suffix}"
+    if name != document { return name }
+  }
 }
 
 // Returns none if `name` isn't one of this document's files.
 pub fn kind_of(document: Str, name: Str) -> Kind? {
+  claim if name == document { result is none }
+  claim if result is some(kind) {
+    name.starts_with(".") and (kind is :draft) == name.ends_with(".draft")
+  }
+
+  // A long name is cut, so it can be made to look like one of its own files.
+  if name == document { return none }
   rest = try name.strip_prefix(prefix(document))
   if rest.bytes.skip(0, hex_digits) != id_digits { return none }
   Kind.all.first_where(kind => rest.bytes[id_digits..] == kind.suffix.bytes)

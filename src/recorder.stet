@@ -6,10 +6,16 @@ part of recovery
 // since the file may then have more bytes, which read back but will never reach the disk.
 pub type Recorder { held: Held? = none, size: Int = 0, checksum: u32? = none }
 
+pub spec fn Recorder.belongs_to(self, document: Document) -> Bool {
+  if @held is some(held) { held.is_a(:recovery, document) } else { true }
+}
+
 pub fn Recorder.new() -> Recorder { Recorder {} }
 
 // Durably records `change` as the next edit of `work`.
 pub fn Recorder.record(edit self, document: Document, work: Session, change: Edit) {
+  proved require @belongs_to(document)
+  claim @belongs_to(document)
   claim if succeeds {
     last Recorder.append(change: appended) returned _ and appended == change
   }
@@ -46,6 +52,9 @@ fn Recorder.append(edit self, document: Document, change: Edit) {
 // Replaces the recovery file with a new one for all of `work`. That's locked, whole and synced
 // before it gets its name, so nobody can take it for an abandoned or a damaged session.
 fn Recorder.rewrite(edit self, document: Document, work: Session) {
+  proved require @belongs_to(document)
+  claim @belongs_to(document)
+
   @checksum = none
   encoded = journal.encode(work)
   draft = new_draft(document)
@@ -62,6 +71,12 @@ fn Recorder.rewrite(edit self, document: Document, work: Session) {
 
 // A draft is private, whatever the document's mode, since it has typing that nobody has shared.
 fn new_draft(document: Document) -> Held {
+  claim before io.Folder.create_new(_, name, replacing, mode, _) {
+    names.kind_of(document.name, name) == :draft and replacing is none and mode == 0o600
+  }
+
+  claim if succeeds { result.is_a(:draft, document) }
+
   loop {
     name = names.fresh(document.name, :draft)
     file = document.folder.create_new(name, replacing: none, mode: 0o600)
@@ -75,6 +90,23 @@ fn new_draft(document: Document) -> Held {
 
 // Fills the draft, renames it, and returns its new name, which isn't yet durable.
 fn Recorder.publish(self, document: Document, draft: Held, contents: [u8]) -> Text {
+  proved require @belongs_to(document), draft.is_a(:draft, document)
+  claim if succeeds { names.kind_of(document.name, result) == :recovery }
+
+  // The only file that's ever replaced is the recovery file that this editor holds.
+  claim before io.Folder.rename(_, from, to, _, into) {
+    from == draft.name
+      and into is none
+      and @held is some(held)
+      and to == held.name
+      and last Held.is_in_place(checked, _) returned true
+      and checked.name == to
+  }
+
+  claim before io.Folder.rename_new(_, from, to, _, into) {
+    from == draft.name and into is none and names.kind_of(document.name, to) == :recovery
+  }
+
   draft.file.add(contents)
   draft.file.sync()
   if @held is some(held) and held.is_in_place(document.folder) {
@@ -90,6 +122,9 @@ fn Recorder.publish(self, document: Document, draft: Held, contents: [u8]) -> Te
 // Makes sure that the recovery file is still there with all of `work`, before it's left behind. If
 // the disk allows, that also drops what a refused edit has left at its end.
 pub fn Recorder.repair(edit self, document: Document, work: Session) {
+  proved require @belongs_to(document)
+  claim @belongs_to(document)
+
   if work.edits.is_empty() { return }
   extra = if @held is some(held) and held.is_in_place(document.folder) {
     Size.of(held.file.size() - @size)
@@ -105,6 +140,9 @@ pub fn Recorder.repair(edit self, document: Document, work: Session) {
 
 // Lets go of the recovery file, and returns whether it has been left for a later run to offer.
 pub fn Recorder.finish(edit self, document: Document) -> Bool {
+  proved require @belongs_to(document)
+  claim @held is none
+
   @checksum = none
   held = @held.take() else return false
   if not held.is_in_place(document.folder) { return false }
@@ -114,6 +152,15 @@ pub fn Recorder.finish(edit self, document: Document) -> Bool {
 
 // Removes the recovery file, whatever it holds.
 pub fn Recorder.discard(edit self, document: Document) {
+  proved require @belongs_to(document)
+  claim @belongs_to(document)
+  claim before io.Folder.remove(_, name, _) {
+    old @held is some(held)
+      and name == held.name
+      and last Held.is_in_place(checked, _) returned true
+      and checked.name == name
+  }
+
   if @held is some(held) and held.is_in_place(document.folder) { document.folder.remove(held.name) }
   self = Recorder.new()
 }

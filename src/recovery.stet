@@ -11,6 +11,10 @@ import ./session { Edit, Session }
 // A recovery file or a draft that this editor has locked.
 type Held { name: Text, file: io.File }
 
+spec fn Held.is_a(self, kind: names.Kind, document: Document) -> Bool {
+  names.kind_of(document.name, @name) == kind
+}
+
 // Whether the name still leads to this file. Anyone may have removed or replaced it.
 fn Held.is_in_place(self, folder: io.Folder) -> Bool {
   folder.stat(@name) is some(named) and named.is_same_file(@file.stat())
@@ -19,6 +23,7 @@ fn Held.is_in_place(self, folder: io.Folder) -> Bool {
 // Removes the file if `replay`, which was read from it, has all of its edits and gives exactly what
 // the document holds. This is the only way in which a session is discarded unasked.
 fn Held.discard_if_saved(self, document: Document, replay: journal.Replay) -> Bool {
+  proved require @is_a(:recovery, document)
   claim before io.Folder.remove(_, name, _) {
     name == @name
       and replay.ending is not :damaged
@@ -34,4 +39,9 @@ fn Held.discard_if_saved(self, document: Document, replay: journal.Replay) -> Bo
 }
 
 // A draft has no edit that isn't also in a recovery file, or in a running editor.
-fn Held.remove_draft(self, document: Document) { document.folder.remove(@name, durable: false) }
+fn Held.remove_draft(self, document: Document) {
+  proved require @is_a(:draft, document)
+  claim before io.Folder.remove(_, name, _) { name == @name }
+
+  document.folder.remove(@name, durable: false)
+}
