@@ -17,7 +17,7 @@ pub type Editor {
   recorder: Recorder = Recorder.new(),
   offered: Map<Int, Abandoned> = Map(),  // by the numbers that the user was last shown
 }
-  claim @recorder.belongs_to(@document)
+  claim @recorder.belongs_to(@document) and @recorder.keeps_up_with(@session)
   claim every _, offer in @offered { offer.belongs_to(@document) }
 
 pub fn Editor.open(path: Path) -> Editor {
@@ -67,6 +67,7 @@ pub fn Editor.run(edit self, command: Command) -> Text {
       and asks_for(command, old @session.text, change)
       and @session.follows(old @session, change)
       and Recorder.record(change: change) returned _
+      and @recorder.has_recorded(@session)
   }
 
   // It's refused only if a line is missing or it can't be recorded.

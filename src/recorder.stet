@@ -4,35 +4,91 @@ part of recovery
 // `held` is none until the first edit. Its first `size` bytes are on the disk, and have every
 // acknowledged edit. `checksum` is what the next record carries on from. It's none after a failure,
 // since the file may then have more bytes, which read back but will never reach the disk.
-pub type Recorder { held: Held? = none, size: Int = 0, checksum: u32? = none }
+pub type Recorder {
+  held: Held? = none,
+  size: Int = 0,
+  checksum: u32? = none,
+  // all that was added to the file, if there's a checksum
+  written: ProofOnly<List<u8>> = proof_only([]),
+}
+  claim if @checksum is not none { @held is not none and @size == @written.size }
 
 pub spec fn Recorder.belongs_to(self, document: Document) -> Bool {
   if @held is some(held) { held.is_a(:recovery, document) } else { true }
+}
+
+// Whether what has been written and synced is exactly the journal of `work`.
+pub spec fn Recorder.has_recorded(self, work: Session) -> Bool {
+  @checksum is some(checksum) and journal.is_journal(@written, work, checksum)
+}
+
+// Whether the next edit of `work` can be given to this recorder: it has recorded the earlier ones,
+// or else will write them all again.
+pub spec fn Recorder.keeps_up_with(self, work: Session) -> Bool {
+  @checksum is none or @has_recorded(work)
+}
+
+// Whether each file that was added to has been synced since.
+spec fn writes_are_synced() -> Bool {
+  after io.File.add(written, _) returned _ {
+    any io.File.sync(synced) returned _ { synced.name == written.name }
+  }
+}
+
+spec fn renames_are_synced() -> Bool {
+  (after io.Folder.rename returned _ { io.Folder.sync(path: "") returned _ })
+    and (after io.Folder.rename_new returned _ { io.Folder.sync(path: "") returned _ })
 }
 
 pub fn Recorder.new() -> Recorder { Recorder {} }
 
 // Durably records `change` as the next edit of `work`.
 pub fn Recorder.record(edit self, document: Document, work: Session, change: Edit) {
-  proved require @belongs_to(document)
+  proved require @belongs_to(document), @keeps_up_with(work)
   claim @belongs_to(document)
+  claim if fails { @checksum is none }
+  claim every next: Session {
+    if succeeds and next.follows(work, change) { @has_recorded(next) }
+  }
+
   claim if succeeds {
     last Recorder.append(change: appended) returned _ and appended == change
   }
 
-  @append(document, change) catch _ {
+  @append(document, proof_only(work), change) catch _ {
     // Whatever was wrong with that file, a new one doesn't depend on it.
     @rewrite(document, work)
-    @append(document, change)
+    @append(document, proof_only(work), change)
   }
 }
 
 // Fails with `changed` if there's no sound file to add to.
-fn Recorder.append(edit self, document: Document, change: Edit) {
-  claim if succeeds { io.File.add returned _ }
-  claim after io.File.add(written, _) returned _ {
+fn Recorder.append(edit self, document: Document, work: ProofOnly<Session>, change: Edit) {
+  proved require @keeps_up_with(work)
+  claim every next: Session {
+    if succeeds and next.follows(work, change) { @has_recorded(next) }
+  }
+
+  claim if fails { @checksum is none }
+
+  // The file that's held gets just the bytes that `written` does.
+  claim before io.File.add(file, _) {
+    not io.File.add called
+      and old @checksum is not none
+      and old @held is some(held)
+      and file.name == held.file.name
+  }
+
+  claim if succeeds {
+    last io.File.add(_, added) returned _ and @written == old @written + added
+  }
+
+  claim if succeeds { writes_are_synced() }
+
+  // Once they're synced, the file is seen to have its name still, and no other bytes.
+  claim after io.File.sync returned _ {
     if succeeds {
-      any io.File.sync(synced) returned _ { synced.name == written.name }
+      Held.is_in_place returned true and last io.File.size returned size and size == @size
     }
   }
 
@@ -46,7 +102,16 @@ fn Recorder.append(edit self, document: Document, change: Edit) {
     fail held.file.error(:changed)
   }
 
+  prove every next: Session {
+    if next.follows(work, change) {
+      journal.is_journal(@written + added.bytes, next, added.checksum)
+    }
+  } by {
+    journal.record_extends(@written, work, checksum, added, change, next)
+  }
+
   (@size, @checksum) = (size, added.checksum)
+  @written = proof_only(@written + added.bytes)
 }
 
 // Replaces the recovery file with a new one for all of `work`. That's locked, whole and synced
@@ -54,6 +119,20 @@ fn Recorder.append(edit self, document: Document, change: Edit) {
 fn Recorder.rewrite(edit self, document: Document, work: Session) {
   proved require @belongs_to(document)
   claim @belongs_to(document)
+  claim before io.Folder.rename(folder, from, _, _, _) { is_ready(folder.name_of(from), work) }
+  claim before io.Folder.rename_new(folder, from, _, _, _) { is_ready(folder.name_of(from), work) }
+
+  // Nothing can be appended, and so no edit acknowledged, until the new name is durable.
+  claim if succeeds { renames_are_synced() and @has_recorded(work) } else { @checksum is none }
+  claim if succeeds {
+    @held is some(held)
+      and (io.Folder.rename(to: held.name) returned _
+        or io.Folder.rename_new(to: held.name) returned _)
+      and io.File.add.calls.size == 1
+      and any io.File.add(file, added) returned _ {
+        file.name == held.file.name and added == @written
+      }
+  }
 
   @checksum = none
   encoded = journal.encode(work)
@@ -64,9 +143,21 @@ fn Recorder.rewrite(edit self, document: Document, work: Session) {
   }
 
   @held = Held { name, file: take draft.file }
-  @size = encoded.bytes.size
+  (@size, @written) = (encoded.bytes.size, proof_only(encoded.bytes))
   document.folder.sync()
   @checksum = encoded.checksum
+}
+
+// Whether the file of this name is new and locked, and was given just the journal of `work` and
+// synced.
+spec fn is_ready(name: Str, work: Session) -> Bool {
+  (any io.Folder.create_new returned created { created.name == name })
+    and (any io.File.lock(file, _, shared) returned _ { file.name == name and not shared })
+    and io.File.add.calls.size == 1
+    and (any io.File.add(file, contents) returned _ {
+      file.name == name and journal.has_session(contents, work)
+    })
+    and writes_are_synced()
 }
 
 // A draft is private, whatever the document's mode, since it has typing that nobody has shared.
@@ -122,8 +213,8 @@ fn Recorder.publish(self, document: Document, draft: Held, contents: [u8]) -> Te
 // Makes sure that the recovery file is still there with all of `work`, before it's left behind. If
 // the disk allows, that also drops what a refused edit has left at its end.
 pub fn Recorder.repair(edit self, document: Document, work: Session) {
-  proved require @belongs_to(document)
-  claim @belongs_to(document)
+  proved require @belongs_to(document), @keeps_up_with(work)
+  claim @belongs_to(document) and @keeps_up_with(work)
 
   if work.edits.is_empty() { return }
   extra = if @held is some(held) and held.is_in_place(document.folder) {
