@@ -67,20 +67,14 @@ fn Survey.examine(edit self, document: Document, name: Str, kind: names.Kind) {
 fn Survey.examine_session(edit self, document: Document, held: Held) {
   proved require held.is_a(:recovery, document)
 
-  replay = journal.replay(held.file.read_all()) else {
-    @problems.push("{document.folder.name_of(held.name)}: it's damaged, or isn't a recovery file")
-    return
-  }
-
-  is_discarded = held.discard_if_saved(document, replay) catch e {
-    @problems.push(e.unquoted())
-    false
-  }
-
-  if is_discarded {
-    @discarded.push(replay.session.began)
-  } else {
-    @abandoned.push(Abandoned { name: held.name, stat: held.file.stat(), replay })
+  match take held.discard_if_saved(document) {
+    :unreadable =>
+      @problems.push("{document.folder.name_of(held.name)}: it's damaged, or isn't a recovery file")
+    :discarded(began) => @discarded.push(began)
+    :kept(replay, problem) => {
+      if problem is some(e) { @problems.push(e.unquoted()) }
+      @abandoned.push(Abandoned { name: held.name, stat: held.file.stat(), replay })
+    }
   }
 }
 

@@ -28,6 +28,18 @@ pub fn Document.read(self) -> List<u8>? {
 // Like `read`, but what it returns will survive a power cut. Whoever wrote the file may not have
 // synced it, and then a recovery file is the only lasting copy.
 pub fn Document.read_durably(self) -> List<u8>? {
+  claim before io.Folder.open(_, name) { name == @name }
+  claim if succeeds and result is some(contents) {
+    last io.File.read_all returned found and found == contents
+  }
+
+  claim after io.File.read_all(file, _) returned _ {
+    if succeeds {
+      io.Folder.sync(path: "") returned _
+        and any io.File.sync(synced) returned _ { synced.name == file.name }
+    }
+  }
+
   file = @folder.open(@name) catch io.Error { reason: :missing, .. } { return none }
   contents = file.read_all()
   file.sync()

@@ -190,8 +190,7 @@ fn Recorder.publish(self, document: Document, draft: Held, contents: [u8]) -> Te
       and into is none
       and @held is some(held)
       and to == held.name
-      and last Held.is_in_place(checked, _) returned true
-      and checked.name == to
+      and is_seen_in_place(to)
   }
 
   claim before io.Folder.rename_new(_, from, to, _, into) {
@@ -237,8 +236,11 @@ pub fn Recorder.finish(edit self, document: Document) -> Bool {
   @checksum = none
   held = @held.take() else return false
   if not held.is_in_place(document.folder) { return false }
-  replay = journal.replay(held.file.read_all()) else return true
-  not held.discard_if_saved(document, replay)
+  match held.discard_if_saved(document) {
+    :discarded(_) => false
+    :unreadable | :kept(_, none) => true
+    :kept(_, some(problem)) => fail problem
+  }
 }
 
 // Removes the recovery file, whatever it holds.
@@ -246,12 +248,9 @@ pub fn Recorder.discard(edit self, document: Document) {
   proved require @belongs_to(document)
   claim @belongs_to(document)
   claim before io.Folder.remove(_, name, _) {
-    old @held is some(held)
-      and name == held.name
-      and last Held.is_in_place(checked, _) returned true
-      and checked.name == name
+    old @held is some(held) and name == held.name and is_seen_in_place(name)
   }
 
-  if @held is some(held) and held.is_in_place(document.folder) { document.folder.remove(held.name) }
+  if @held is some(held) { held.remove_if_in_place(document) }
   self = Recorder.new()
 }

@@ -17,25 +17,63 @@ spec fn Held.is_a(self, kind: names.Kind, document: Document) -> Bool {
 
 // Whether the name still leads to this file. Anyone may have removed or replaced it.
 fn Held.is_in_place(self, folder: io.Folder) -> Bool {
+  claim if succeeds and result {
+    any io.Folder.stat(_, name) returned some(named) {
+      any io.File.stat(file) returned opened {
+        name == @name
+          and file.name == @file.name
+          and (named.device, named.inode) == (opened.device, opened.inode)
+      }
+    }
+  }
+
   folder.stat(@name) is some(named) and named.is_same_file(@file.stat())
 }
 
-// Removes the file if `replay`, which was read from it, has all of its edits and gives exactly what
-// the document holds. This is the only way in which a session is discarded unasked.
-fn Held.discard_if_saved(self, document: Document, replay: journal.Replay) -> Bool {
+// Whether the latest look found that this name still leads to the file that's held.
+spec fn is_seen_in_place(name: Str) -> Bool {
+  last Held.is_in_place(checked, _) returned true and checked.name == name
+}
+
+// What became of a recovery file. `problem` is why it couldn't be compared or removed.
+type Fate = unreadable | discarded(began: Moment) | kept(journal.Replay, problem: io.Error?)
+
+// Replays the file, and removes it if that has all of its edits and gives exactly what the document
+// holds. This is the only way in which a session is discarded unasked.
+fn Held.discard_if_saved(self, document: Document) -> Fate {
   proved require @is_a(:recovery, document)
   claim before io.Folder.remove(_, name, _) {
     name == @name
+      and is_seen_in_place(name)
+      and last journal.replay returned some(replay)
       and replay.ending is not :damaged
       and last Document.read_durably returned some(saved)
       and saved == session.replayed(replay.session.start else [], replay.session.edits)
   }
 
-  if replay.ending is :damaged { return false }
-  if replay.session.verdict(document.read_durably()) is not :already_saved { return false }
+  // The replay is this file's own.
+  claim before journal.replay(contents) {
+    any io.File.read_all(file, _) returned found { file.name == @file.name and found == contents }
+  }
 
-  document.folder.remove(@name)
-  true
+  claim if succeeds and result is :kept(replay, _) {
+    last journal.replay returned some(own) and own == replay
+  }
+
+  claim if succeeds and result is :kept(_, none) | :unreadable { io.Folder.remove never called }
+
+  replay = journal.replay(@file.read_all()) else return :unreadable
+  if replay.ending is :damaged { return :kept(replay, none) }
+
+  saved = document.read_durably() catch e { return :kept(replay, e) }
+  if replay.session.verdict(saved) is not :already_saved { return :kept(replay, none) }
+
+  @remove_if_in_place(document) catch e { return :kept(replay, e) }
+  :discarded(replay.session.began)
+}
+
+fn Held.remove_if_in_place(self, document: Document) {
+  if @is_in_place(document.folder) { document.folder.remove(@name) }
 }
 
 // A draft has no edit that isn't also in a recovery file, or in a running editor.
