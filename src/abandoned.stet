@@ -32,6 +32,7 @@ fn hold(document: Document, name: Str, shared: Bool, wait: Duration) -> Held? {
 // Replays every abandoned session of the document, and discards those that are already saved.
 pub fn survey(document: Document, own: Recorder) -> Survey {
   claim if succeeds { result.belongs_to(document) }
+  claim never uses files except [files.read, Survey.examine]
 
   var found = Survey {}
   for name in document.folder.list_names() {
@@ -55,6 +56,19 @@ pub fn survey(document: Document, own: Recorder) -> Survey {
 
 fn Survey.examine(edit self, document: Document, name: Str, kind: names.Kind) {
   proved require names.kind_of(document.name, name) == kind
+
+  // A file that another editor has open is neither removed nor offered.
+  claim before io.Folder.remove(_, removed, _) {
+    removed == name and is_locked(name, exclusively: false)
+  }
+
+  claim @abandoned == old @abandoned
+    or (@abandoned.last() is some(offer)
+      and @abandoned == old @abandoned + [offer]
+      and offer.name == name
+      and io.File.lock returned _
+      and last journal.replay returned some(replay)
+      and replay == offer.replay)
 
   // The lock is shared, so that two editors which open at once don't take each other for its owner.
   held = hold(document, name, shared: true, wait: 0s) else return
@@ -84,6 +98,12 @@ const take_over_wait = 2s
 // Another editor has the session, or has had it since the user was shown it.
 pub data Taken {}
 
+// Whether this editor alone has locked the session's file, and found it as it was when it was
+// shown.
+spec fn Abandoned.is_taken_over(self) -> Bool {
+  is_locked(@name, exclusively: true) and last io.File.stat returned stat and stat == @stat
+}
+
 // Locks the session's file, provided that it's still as it was found.
 fn Abandoned.take_over(self, document: Document) -> Held {
   locked = hold(
@@ -102,7 +122,7 @@ fn Abandoned.take_over(self, document: Document) -> Held {
 
 pub fn Abandoned.discard(self, document: Document) {
   proved require @belongs_to(document)
-  claim before io.Folder.remove(_, name, _) { name == @name }
+  claim before io.Folder.remove(_, name, _) { name == @name and @is_taken_over() }
   claim if succeeds { io.Folder.remove returned _ }
 
   held = @take_over(document)
@@ -112,6 +132,11 @@ pub fn Abandoned.discard(self, document: Document) {
 // Returns a recorder that carries the session on. It has no checksum, so it copies the file before
 // it adds to it: the run that was cut off may have left bytes that never reached the disk.
 pub fn Abandoned.resume(self, document: Document) -> Recorder {
+  claim if succeeds { @is_taken_over() }
+  claim if succeeds and @replay.ending is not :damaged {
+    result.held is some(held) and held.name == @name
+  }
+
   held = @take_over(document)
 
   // A copy would drop the damaged part, which only the user may decide to do.

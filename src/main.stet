@@ -32,6 +32,17 @@ claim never uses io.Folder.remove except [
   recovery.Held.remove_draft,
 ]
 
+// A file is tidied away only by the editor that wrote it, or by a survey that has locked it.
+claim never uses recovery.Held.discard_if_saved except [
+  recovery.Recorder.finish,
+  recovery.Survey.examine,
+]
+
+claim never uses recovery.Held.remove_draft except [
+  recovery.Recorder.rewrite,
+  recovery.Survey.examine,
+]
+
 // Each function that's let off here has claims about the files that it changes.
 claim never uses io.Folder.open_to_edit except [Document.locate]
 claim never uses io.Folder.create_new except [recovery.new_draft]

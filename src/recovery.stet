@@ -35,6 +35,18 @@ spec fn is_seen_in_place(name: Str) -> Bool {
   last Held.is_in_place(checked, _) returned true and checked.name == name
 }
 
+// Whether the file of this name was opened and locked, and then seen to have that name still. An
+// editor's own lock is exclusive, so either kind shows that no other editor has the file open.
+spec fn is_locked(name: Str, exclusively: Bool) -> Bool {
+  is_seen_in_place(name)
+    and (after io.File.lock returned _ { Held.is_in_place returned true })
+    and any io.Folder.open(_, asked) returned opened {
+      asked == name and any io.File.lock(file, _, shared) returned _ {
+        file.name == opened.name and not (shared and exclusively)
+      }
+    }
+}
+
 // What became of a recovery file. `problem` is why it couldn't be compared or removed.
 type Fate = unreadable | discarded(began: Moment) | kept(journal.Replay, problem: io.Error?)
 
