@@ -21,6 +21,12 @@ pub type Editor {
   claim every _, offer in @offered { offer.belongs_to(@document) }
 
 pub fn Editor.open(path: Path) -> Editor {
+  claim if succeeds {
+    last Document.read returned file
+      and result.session.start == file
+      and result.session.edits.is_empty()
+  }
+
   located = Document.locate(path)
   Editor { session: Session.new(Clock.now(), located.read()), document: located }
 }
@@ -31,10 +37,30 @@ pub fn Editor.greet(edit self) -> Text {
 }
 
 fn Editor.list_sessions(edit self) -> Text? {
+  claim @session == old @session
+
+  // Each number stands for the session that was described with it.
+  claim if succeeds {
+    @offered.size == offers.describe.calls.size
+      and every offers.describe(number, replay, _) returned _ {
+        @offered.get(number) is some(offer) and offer.replay == replay
+      }
+  } else {
+    identical(@offered, old @offered)
+  }
+
   found = recovery.survey(@document, @recorder)
   text = offers.describe_all(found, @document.read())
   @offered.clear()
-  for index, offer in take found.abandoned { @offered[index + 1] = offer }
+  spec described = found.abandoned
+  for index, offer in take found.abandoned {
+    invariant @offered.size == index and every number: Int {
+      @offered.get(number) == if 1 <= number <= index { some(described[number - 1]) } else { none }
+    }
+
+    @offered[index + 1] = offer
+  }
+
   if text.is_empty() { none } else { text }
 }
 
@@ -81,6 +107,28 @@ pub fn Editor.run(edit self, command: Command) -> Text {
     @session == old @session
   }
 
+  // A number keeps its meaning until the sessions are listed again.
+  claim (succeeds and command is :sessions)
+    or every number, offer in @offered { (old @offered).get(number) == offer }
+
+  claim before Abandoned.discard(offer, _) {
+    command is :discard(number) and (old @offered).get(number) == offer
+  }
+
+  claim if succeeds and command is :discard(_) { Abandoned.discard returned _ }
+
+  // Resuming never replaces unsaved edits, and brings back the session's starting text and edits.
+  claim before Abandoned.resume(offer, _) {
+    command is :resume(number) and (old @offered).get(number) == offer
+  }
+
+  claim if succeeds and command is :resume(number) {
+    (old @session).edits.is_empty()
+      and (old @offered).get(number) is some(offer)
+      and @session == offer.replay.session
+      and Abandoned.resume returned _
+  }
+
   claim before Editor.save(_, may_overwrite) { may_overwrite == (command is :overwrite) }
 
   match command {
@@ -118,18 +166,27 @@ fn Editor.print(self, range: Range) -> Text {
 }
 
 fn Editor.insert(edit self, before: lines.LineNumber, line: [u8]) -> Text {
+  claim succeeds
+    == (before - 1 <= lines.number_of_lines(old @session.text) and Recorder.record never failed)
+
   @check_line_exists(before - 1)
   @make(lines.insertion(@session.text, before - 1, line))
   "inserted line {before}\n"
 }
 
 fn Editor.change(edit self, range: Range, line: [u8]) -> Text {
+  claim succeeds
+    == (range.last <= lines.number_of_lines(old @session.text) and Recorder.record never failed)
+
   @check_line_exists(range.last)
   @make(lines.replacement(@session.text, range, line))
   "changed {display.line_range(range)}\n"
 }
 
 fn Editor.delete(edit self, range: Range) -> Text {
+  claim succeeds
+    == (range.last <= lines.number_of_lines(old @session.text) and Recorder.record never failed)
+
   @check_line_exists(range.last)
   @make(lines.deletion(@session.text, range))
   "deleted {display.line_range(range)}\n"
@@ -137,7 +194,9 @@ fn Editor.delete(edit self, range: Range) -> Text {
 
 fn Editor.make(edit self, change: Edit) {
   claim if succeeds {
-    @session.follows(old @session, change) and Recorder.record(change: change) returned _
+    @session.follows(old @session, change)
+      and Recorder.record(change: change) returned _
+      and @recorder.has_recorded(@session)
   } else {
     @session == old @session
   }
@@ -161,7 +220,13 @@ fn Editor.save(edit self, may_overwrite: Bool) -> Text {
       and (may_overwrite or replaced == old @session.start or replaced == old @session.text)
   }
 
-  claim if succeeds { Document.replace returned _ }
+  claim if succeeds {
+    Document.replace returned _
+      and @session.start == old @session.text
+      and @session.edits.is_empty()
+  }
+
+  claim if fails { @session == old @session }
 
   file = @document.read()
   if not may_overwrite and @session.verdict(file) is :in_conflict {
@@ -181,6 +246,11 @@ fn Editor.save(edit self, may_overwrite: Bool) -> Text {
 }
 
 fn Editor.revert(edit self) -> Text {
+  claim if fails { @session == old @session }
+  claim if succeeds {
+    last Document.read returned file and @session.start == file and @session.edits.is_empty()
+  }
+
   file = @document.read()
   @recorder.discard(@document)
   @session = Session.new(Clock.now(), file)
@@ -192,6 +262,8 @@ fn Editor.offer(self, number: Int) -> read Abandoned {
 }
 
 fn Editor.resume(edit self, number: Int) -> Text {
+  claim if fails { @session == old @session }
+
   offer = @offer(number)
   if not @session.edits.is_empty() {
     fail Refusal { message: "not resumed: save or revert your own edits first" }

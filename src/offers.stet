@@ -11,6 +11,11 @@ fn time_of(moment: Moment) -> Text {
 
 // `file` is what the document holds now. The sessions are numbered from 1.
 pub fn describe_all(found: Survey, file: [u8]?) -> Text {
+  claim describe.calls.size == found.abandoned.size
+  claim every describe(number, replay, compared) returned _ {
+    found.abandoned.get(number - 1) is some(offer) and offer.replay == replay and compared == file
+  }
+
   var text = ""
   for began in found.discarded {
     text.add("the session from {time_of(began)} is already saved, and has been discarded\n")
@@ -30,6 +35,8 @@ pub fn describe_all(found: Survey, file: [u8]?) -> Text {
 }
 
 fn describe(number: Int, replay: Replay, file: [u8]?) -> Text {
+  claim result.starts_with("session {number}, ")
+
   work = replay.session
   verdict = work.verdict(file)
   edits = work.edits.size.with_noun("edit", "edits")
