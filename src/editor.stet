@@ -129,6 +129,7 @@ pub fn Editor.run(edit self, command: Command) -> Text {
       and Abandoned.resume returned _
   }
 
+  claim if succeeds and command is :quit { Recorder.repair(work: @session) returned _ }
   claim before Editor.save(_, may_overwrite) { may_overwrite == (command is :overwrite) }
 
   match command {

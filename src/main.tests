@@ -3,6 +3,7 @@ import server/scenarios {
   CommandResult, HostProcess, becomes_true, read_file, remove_file, run_command, start_command,
   write_file, main_host, power_loss, read_file_bytes, set_disk_fault,
 }
+import file_details
 import io
 import sim
 import tasks
@@ -234,6 +235,49 @@ test "quit is refused while the editor has the only copy of the edits" with scen
     running.close_input()
     expect running.wait_for_exit(1m) == 0
     expect recorded_texts() == ["two\nthree\n"]
+  })
+}
+
+fn set_folder_mode(mode: Int) {
+  main_host().run_function(() => file_details.chmod(".", mode))
+}
+
+test "quit isn't fooled by a cut recovery file that a refused edit has filled" with scenarios {
+  with_notes(() => {
+    running = start_jot(["delete 1"])
+    name = side_files()[0]
+    main_host().run_function(() => io.open_to_write("./{name}").resize(0))
+    set_folder_mode(0o555)
+    type_line(running, "append {"lost".repeat(1000)}")
+    running.type_text("quit\r")
+    expect becomes_true(1m, () => running.stderr().contains("your unsaved edits can't be kept"))
+
+    set_folder_mode(0o755)
+    running.close_input()
+    expect running.wait_for_exit(1m) == 0
+    expect recorded_texts() == ["two\nthree\n"]
+  })
+}
+
+test "a second quit doesn't trust a name that the first couldn't sync" with scenarios {
+  with_notes(() => {
+    running = start_jot(["delete 1"])
+    remove_file(side_files()[0])
+    passed = each(0..8)
+    main_host().edit_disk(disk => { disk.failing_changes = [passed] })
+    running.type_text("quit\r")
+    if running.wait_for_exit(1m) is none {
+      expect passed < 7  // So no operation was left out.
+      set_disk_fault(:full)
+      running.type_text("quit\r")
+    }
+
+    if running.wait_for_exit(1m) is none {
+      expect running.stderr().count("your unsaved edits can't be kept") == 2
+    } else {
+      power_loss()
+      expect recorded_texts() == ["two\nthree\n"]
+    }
   })
 }
 

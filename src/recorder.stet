@@ -8,10 +8,13 @@ pub type Recorder {
   held: Held? = none,
   size: Int = 0,
   checksum: u32? = none,
+  has_unsynced_name: Bool = false,
   // all that was added to the file, if there's a checksum
   written: ProofOnly<List<u8>> = proof_only([]),
 }
-  claim if @checksum is not none { @held is not none and @size == @written.size }
+  claim if @checksum is not none {
+    @held is not none and not @has_unsynced_name and @size == @written.size
+  }
 
 pub spec fn Recorder.belongs_to(self, document: Document) -> Bool {
   if @held is some(held) { held.is_a(:recovery, document) } else { true }
@@ -124,6 +127,7 @@ fn Recorder.rewrite(edit self, document: Document, work: Session) {
 
   // Nothing can be appended, and so no edit acknowledged, until the new name is durable.
   claim if succeeds { renames_are_synced() and @has_recorded(work) } else { @checksum is none }
+  claim @has_unsynced_name or (renames_are_synced() and (succeeds or not old @has_unsynced_name))
   claim if succeeds {
     @held is some(held)
       and (io.Folder.rename(to: held.name) returned _
@@ -144,8 +148,9 @@ fn Recorder.rewrite(edit self, document: Document, work: Session) {
 
   @held = Held { name, file: take draft.file }
   (@size, @written) = (encoded.bytes.size, proof_only(encoded.bytes))
+  @has_unsynced_name = true
   document.folder.sync()
-  @checksum = encoded.checksum
+  (@checksum, @has_unsynced_name) = (encoded.checksum, false)
 }
 
 // Whether the file of this name is new and locked, and was given just the journal of `work` and
@@ -215,17 +220,40 @@ pub fn Recorder.repair(edit self, document: Document, work: Session) {
   proved require @belongs_to(document), @keeps_up_with(work)
   claim @belongs_to(document) and @keeps_up_with(work)
 
-  if work.edits.is_empty() { return }
-  extra = if @held is some(held) and held.is_in_place(document.folder) {
-    Size.of(held.file.size() - @size)
-  } else {
-    none
+  // It succeeds only if the file has just been written, is as it was left, or replays with every
+  // edit.
+  claim if succeeds and not work.edits.is_empty() {
+    not @has_unsynced_name
+      and @held is some(held)
+      and (Recorder.rewrite returned _
+        or (@has_recorded(work)
+          and is_seen_in_place(held.name)
+          and last io.File.size returned size
+          and size == @size)
+        or (is_seen_in_place(held.name)
+          and last journal.replay returned some(found)
+          and found.session.includes(work)))
   }
 
-  if extra == 0 and @checksum is not none { return }
+  if work.edits.is_empty() or @is_as_written(document) { return }
   @rewrite(document, work) catch e {
-    if extra is none { fail e }
+    if not @can_recover(document, work) { fail e }
   }
+}
+
+fn Recorder.is_as_written(self, document: Document) -> Bool {
+  @checksum is not none
+    and @held is some(held)
+    and held.is_in_place(document.folder)
+    and held.file.size() == @size
+}
+
+// The file's size can't tell this, since a refused edit may have filled a file that was cut.
+fn Recorder.can_recover(self, document: Document, work: Session) -> Bool {
+  held = @held else return false
+  if @has_unsynced_name or not held.is_in_place(document.folder) { return false }
+  found = journal.replay(held.file.read_all())?.session else return false
+  found.began == work.began and found.start == work.start and found.edits.starts_with(work.edits)
 }
 
 // Lets go of the recovery file, and returns whether it has been left for a later run to offer.
