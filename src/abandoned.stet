@@ -132,13 +132,22 @@ pub fn Abandoned.discard(self, document: Document) {
 // Returns a recorder that carries the session on. It has no checksum, so it copies the file before
 // it adds to it: the run that was cut off may have left bytes that never reached the disk.
 pub fn Abandoned.resume(self, document: Document) -> Recorder {
-  claim if succeeds { @is_taken_over() }
+  claim if succeeds { @is_taken_over() or Recorder.repair called }
+  claim before Recorder.repair(_, _, _) { @is_taken_over() }
   claim if succeeds and @replay.ending is not :damaged {
     result.held is some(held) and held.name == @name
   }
 
-  held = @take_over(document)
+  claim if succeeds and @replay.ending is :damaged and not @replay.session.edits.is_empty() {
+    result.held is not none and Recorder.repair(work: @replay.session) returned _
+  }
 
-  // A copy would drop the damaged part, which only the user may decide to do.
-  if @replay.ending is :damaged { Recorder.new() } else { Recorder { held, size: @stat.size } }
+  held = @take_over(document)
+  if @replay.ending is not :damaged { return Recorder { held, size: @stat.size } }
+
+  // Only the user may drop the damaged part, so that file stays, unlocked. Anyone may then discard
+  // it, so the session needs a file of its own at once.
+  var recorder = Recorder.new()
+  recorder.repair(document, @replay.session)
+  recorder
 }

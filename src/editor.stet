@@ -263,6 +263,7 @@ fn Editor.offer(self, number: Int) -> read Abandoned {
 }
 
 fn Editor.resume(edit self, number: Int) -> Text {
+  claim every other, offer in @offered { (old @offered).get(other) == offer }
   claim if fails { @session == old @session }
 
   offer = @offer(number)
@@ -279,6 +280,8 @@ fn Editor.resume(edit self, number: Int) -> Text {
 }
 
 fn Editor.discard(edit self, number: Int) -> Text {
+  claim every other, offer in @offered { (old @offered).get(other) == offer }
+
   @offer(number).discard(@document)
   _ = @offered.swap_remove(number)
   "discarded session {number}\n"

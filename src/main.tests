@@ -446,6 +446,20 @@ test "resuming drops a torn end, but leaves a damaged file as it is" with scenar
   })
 }
 
+test "a resumed session outlasts the discarding of its damaged file" with scenarios {
+  with_notes(() => {
+    abandon(["delete 1"])
+    name = side_files()[0]
+    write_file(name, concat([read_file_bytes(name) else [], "this was once an edit"]))
+
+    running = start_jot(["resume 1", "sessions"])
+    if each(true, false) { type_line(running, "discard 1") } else { _ = jot("discard 1\n") }
+    power_loss()
+    expect read_file_bytes(name) is none
+    expect recorded_texts() == ["two\nthree\n"]
+  })
+}
+
 test "history shows the edits in the order they were made" with scenarios {
   with_notes(() => {
     write_file("notes", "one\ntwo\nthree")
