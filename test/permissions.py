@@ -1,0 +1,139 @@
+#!/usr/bin/env python3
+"""Runs the built editor, $PROGRAM, where the kernel really refuses it."""
+import os
+import shutil
+import subprocess
+import sys
+from pathlib import Path
+
+PROGRAM = os.environ["PROGRAM"]
+IS_ROOT = os.geteuid() == 0
+OTHER_USER = 65534
+
+# Without its capabilities, root is held to modes and owners like anyone else.
+UNPRIVILEGED = ["setpriv", "--bounding-set=-all", "--inh-caps=-all"] if IS_ROOT else []
+
+
+def skip(why):
+    Path(os.environ["SKIP_FILE"]).write_text(why)
+    sys.exit(0)
+
+
+def are_modes_enforced():
+    if IS_ROOT and not shutil.which("setpriv"):
+        return False
+    Path("probe").touch(mode=0)
+    return subprocess.run(UNPRIVILEGED + ["sh", "-c", "! cat probe 2> /dev/null"]).returncode == 0
+
+
+def jot(notes, commands=""):
+    ran = subprocess.run(
+        UNPRIVILEGED + [PROGRAM, notes], input=commands, capture_output=True, text=True, timeout=60
+    )
+    return ran.returncode, ran.stdout, ran.stderr
+
+
+def new_notes(folder):
+    os.mkdir(folder)
+    notes = Path(folder, "notes")
+    notes.write_text("one\n")
+    return notes
+
+
+def side_files(notes):
+    return {path: path.read_bytes() for path in notes.parent.iterdir() if path != notes}
+
+
+def abandon(notes):
+    assert jot(notes, "append two\n")[0] == 0
+    [recovery_file] = side_files(notes)
+    return recovery_file
+
+
+def expect_denied(notes, commands, message):
+    before = side_files(notes)
+    code, out, err = jot(notes, commands)
+    assert code == 1 and err.endswith("access is denied\n"), (code, err)
+    assert err.splitlines()[-1].startswith(message), err  # The runtime may first explain a denial.
+    assert "inserted" not in out and "saved 2 lines" not in out, out
+    assert notes.read_text() == "one\n" and side_files(notes) == before
+    return out
+
+
+def expect_recovery(notes):
+    assert jot(notes, "resume 1\nsave\n")[0] == 0
+    assert notes.read_text() == "one\ntwo\n" and not side_files(notes)
+
+
+def unwritable_folder():
+    notes = new_notes("unwritable")
+    abandon(notes)
+    notes.parent.chmod(0o555)
+    try:
+        out = expect_denied(notes, "print\nappend lost\n", "jot: not edited")
+        assert "safe to resume" in out and "   1  one\n" in out, out
+        out = expect_denied(notes, "resume 1\nappend lost\n", "jot: not edited")
+        assert out.endswith("your unsaved edits are kept for next time\n"), out
+        expect_denied(notes, "resume 1\nsave\n", f"jot: {notes}")
+    finally:
+        notes.parent.chmod(0o755)
+    expect_recovery(notes)
+
+
+def saved_session_in_unwritable_folder():
+    notes = new_notes("saved")
+    recovery_file = abandon(notes)
+    notes.write_text("one\ntwo\n")
+    notes.parent.chmod(0o555)
+    code, out, _ = jot(notes)
+    notes.parent.chmod(0o755)
+    assert code == 0 and f"left alone: {recovery_file}: access is denied" in out, out
+    assert "1 edit: already saved" in out and "has been discarded" not in out, out
+    assert "has been discarded" in jot(notes)[1] and not side_files(notes)
+
+
+def read_only_document():
+    notes = new_notes("read-only")
+    notes.chmod(0o444)
+    abandon(notes)
+    for command in ["save", "overwrite"]:
+        expect_denied(notes, f"resume 1\n{command}\n", f"jot: {notes}")
+    assert notes.stat().st_mode & 0o777 == 0o444
+    notes.chmod(0o644)
+    expect_recovery(notes)
+
+
+def unreadable_document():
+    notes = new_notes("unreadable")
+    abandon(notes)
+    notes.chmod(0o200)
+    assert jot(notes, "overwrite\n") == (2, "", f"jot: {notes}: access is denied\n")
+    notes.chmod(0o644)
+    expect_recovery(notes)
+
+
+def another_users_recovery_file():
+    notes = new_notes("shared")
+    theirs = abandon(notes)
+    before = side_files(notes)
+    os.chown(theirs, OTHER_USER, OTHER_USER)
+
+    # Their typing isn't shown, and their file stays even once its text has been saved.
+    greeting = f"left alone: {theirs}: access is denied\n"
+    no_session = "jot: no such session: type sessions for a list\n"
+    assert jot(notes, "discard 1\n") == (1, "notes: 1 line\n" + greeting, no_session)
+    assert jot(notes, "append two\nsave\n")[0] == 0
+    assert jot(notes) == (0, "notes: 2 lines\n" + greeting, "")
+    assert side_files(notes) == before
+
+
+if not are_modes_enforced():
+    skip("file modes aren't enforced here")
+
+unwritable_folder()
+saved_session_in_unwritable_folder()
+read_only_document()
+unreadable_document()
+if not IS_ROOT:
+    skip("the rest passed, but only root can make another user's file")
+another_users_recovery_file()
