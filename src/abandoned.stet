@@ -134,6 +134,7 @@ pub fn Abandoned.discard(self, document: Document) {
 pub fn Abandoned.resume(self, document: Document) -> Recorder {
   claim if succeeds { @is_taken_over() or Recorder.repair called }
   claim before Recorder.repair(_, _, _) { @is_taken_over() }
+  claim io.Folder.rename never called
   claim if succeeds and @replay.ending is not :damaged {
     result.held is some(held) and held.name == @name
   }

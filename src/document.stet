@@ -52,8 +52,8 @@ pub fn Document.error(self, reason: system.FsError) -> io.Error { @folder.error(
 // Saves atomically and durably. Fails with `changed` unless the file still holds `expected`.
 pub fn Document.replace(self, take expected: List<u8>?, text: [u8]) {
   claim if succeeds { Snapshot.replace_if_unchanged returned _ }
-  claim before Snapshot.replace_if_unchanged(seen, _, written, _) {
-    seen.bytes == old expected and written == text
+  claim before Snapshot.replace_if_unchanged(seen, path, written, _) {
+    seen.bytes == old expected and path.display() == @path.display() and written == text
   }
 
   Snapshot { bytes: expected }.replace_if_unchanged(@path, text)

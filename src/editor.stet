@@ -129,6 +129,9 @@ pub fn Editor.run(edit self, command: Command) -> Text {
       and Abandoned.resume returned _
   }
 
+  // A recovery file that's held is replaced only with this editor's own session.
+  claim before Recorder.rewrite(_, _, work) { work == old @session or command is :resume(_) }
+
   claim if succeeds and command is :quit { Recorder.repair(work: @session) returned _ }
   claim before Editor.save(_, may_overwrite) { may_overwrite == (command is :overwrite) }
 
@@ -298,6 +301,9 @@ fn Editor.prepare_to_quit(edit self) -> Text {
 
 // Ends the session. Quitting never loses typing: what wasn't saved is offered the next time.
 pub fn Editor.close(edit self) -> Text {
+  claim before Recorder.rewrite(_, _, work) { work == old @session }
+  claim before Recorder.finish(_, _) { Recorder.repair(work: old @session) returned _ }
+
   @recorder.repair(@document, @session)
   if @recorder.finish(@document) { "your unsaved edits are kept for next time\n" } else { "" }
 }

@@ -43,6 +43,12 @@ claim never uses recovery.Held.remove_draft except [
   recovery.Survey.examine,
 ]
 
+// The claims about what a recovery file is given are on these callers.
+claim never uses recovery.Recorder.publish except [recovery.Recorder.rewrite]
+claim never uses recovery.Recorder.append except [Editor.make]
+claim never uses recovery.Recorder.rewrite except [Editor.run, Editor.close]
+claim never uses Editor.run except [obey]
+
 // Each function that's let off here has claims about the files that it changes.
 claim never uses io.Folder.open_to_edit except [Document.locate]
 claim never uses io.Folder.create_new except [recovery.new_draft]
