@@ -43,8 +43,19 @@ pub fn Document.read_durably(self) -> List<u8>? {
   file = @folder.open(@name) catch io.Error { reason: :missing, .. } { return none }
   contents = file.read_all()
   file.sync()
-  @folder.sync()
+  @sync_folder()
   contents
+}
+
+// Once a sync has failed, so does every later one by that handle. So this uses a new handle, unless
+// the folder has been moved or can't be opened again.
+pub fn Document.sync_folder(self) {
+  reopened = io.Folder.open_to_read(@path.parent() else ".") catch _ { return @folder.sync() }
+  if (reopened.stat(), @folder.stat()) is (some(now), some(ours)) and now.is_same_file(ours) {
+    reopened.sync()
+  } else {
+    @folder.sync()
+  }
 }
 
 pub fn Document.error(self, reason: system.FsError) -> io.Error { @folder.error(@name, reason) }

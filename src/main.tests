@@ -175,6 +175,20 @@ test "an acknowledged edit survives a power cut" with scenarios {
   })
 }
 
+test "an edit survives a power cut in another folder, even one that has been moved" with scenarios {
+  with_notes(() => {
+    main_host().run_function(() => io.make_folders("old"))
+    running = start_command("old/notes", has_terminal: true)
+    expect becomes_true(1m, () => running.stdout().ends_with("> "))
+    if each(true, false) { main_host().run_function(() => io.rename("old", "new")) }
+    if each(true, false) { main_host().run_function(() => io.make_folders("old")) }
+
+    type_line(running, "append one")
+    power_loss()
+    expect recorded_texts() == ["one\n"]
+  })
+}
+
 test "nothing is left after looking, saving, or edits that cancel out" with scenarios {
   with_notes(() => {
     expect jot(each("print\n", "delete 1\nsave\n", "append x\ndelete 4\n")).exit_code == 0
@@ -194,6 +208,21 @@ test "an edit that can't be recorded isn't made, and later ones are" with scenar
     type_line(running, "append four")
     power_loss()
     expect recorded_texts() == ["two\nthree\nfour\n"]
+  })
+}
+
+test "editing goes on after one failure at any step of the first edit" with scenarios {
+  with_notes(() => {
+    running = start_jot([])
+    passed = each(0..10)
+    main_host().edit_disk(disk => { disk.failing_changes = [passed] })
+    type_line(running, "change 1 first")
+    if passed == 9 { expect running.stderr() == "" }  // So no operation was left out.
+
+    main_host().edit_disk(disk => { disk.failing_changes = [] })
+    type_line(running, "change 1 second")
+    power_loss()
+    expect recorded_texts() == ["second\ntwo\nthree\n"]
   })
 }
 

@@ -149,7 +149,7 @@ fn Recorder.rewrite(edit self, document: Document, work: Session) {
   @held = Held { name, file: take draft.file }
   (@size, @written) = (encoded.bytes.size, proof_only(encoded.bytes))
   @has_unsynced_name = true
-  document.folder.sync()
+  document.sync_folder()
   (@checksum, @has_unsynced_name) = (encoded.checksum, false)
 }
 
