@@ -351,6 +351,17 @@ test "a session is in conflict once the file has changed" with scenarios {
   })
 }
 
+test "a session on a new file is in conflict once someone has created that" with scenarios {
+  with_notes(() => {
+    remove_file("notes")
+    abandon(["append mine"])
+    write_file("notes", "theirs\n")
+    expect offered().contains("in conflict\n  since it began, the file has been created\n")
+    expect jot("resume 1\nsave\n").stderr.contains("not saved: the file has changed")
+    expect read_file("notes") == "theirs\n"
+  })
+}
+
 test "a session is discarded only once the file is exactly its text" with scenarios {
   with_notes(() => {
     abandon(["delete 1"])
@@ -430,6 +441,29 @@ test "sessions are numbered from the oldest, and only the named one goes" with s
     )
     expect ran.stderr == "jot: no such session: type sessions for a list\n"
     expect recorded_texts() == ["b\n"]
+  })
+}
+
+test "a number means the session that was last shown with it" with scenarios {
+  with_notes(() => {
+    for line in ["a", "b", "c"] { abandon(["change 1,3 {line}"]) }
+    running = start_jot([])
+    expect jot("discard 1\n").exit_code == 0
+    is_listed_again = each(true, false)
+    if is_listed_again { type_line(running, "sessions") }
+
+    (second, other) = if is_listed_again { ("c\n", "b\n") } else { ("b\n", "c\n") }
+    shown = running.stdout().split_text("session 2, ").last() else ""
+    expect shown.cut_text("+   1  ").1?.get(0) == second[0]
+
+    if each(true, false) {
+      type_line(running, "discard 2")
+    } else {
+      for command in ["resume 2", "save"] { type_line(running, command) }
+      expect read_file("notes") == second
+    }
+
+    expect recorded_texts() == [other]
   })
 }
 
