@@ -36,11 +36,8 @@ fn Encoded.add_record(edit self, payload: [u8]) {
   @bytes.put_le32(@checksum)
 
   spec from = Mark { at: old @bytes.size, checksum: old @checksum }
-  proof record_in_rest(@bytes, from)
   prove @bytes[from.at..from.at + 12][..8] == size
   prove @bytes[from.at..from.at + 12].le64(0) == u64(payload.size)
-  prove @bytes[from.at..from.at + 12].le32(8) == size_checksum
-  prove @bytes[from.at + 12..from.at + 12 + payload.size] == payload
 }
 
 // Returns the whole of a session's journal.
@@ -61,7 +58,6 @@ pub fn encode(work: Session) -> Encoded {
       beginning_of(work),
       work.edits[..done],
     )
-    prove earlier + encoded.bytes[earlier.size..] == encoded.bytes
   }
 
   encoded

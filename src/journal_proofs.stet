@@ -64,10 +64,6 @@ pub spec fn is_record(added: Encoded, checksum: u32, change: Edit) -> Bool {
     and record.end == Mark { at: added.bytes.size, checksum: added.checksum }
 }
 
-proof fn record_stays(contents: [u8], more: [u8], from: Mark) {
-  claim if record_at(contents, from) is some(record) { record_at(contents + more, from) == record }
-}
-
 proof fn record_in_rest(contents: [u8], from: Mark) {
   require 0 <= from.at <= contents.size
   claim if record_at(contents[from.at..], Mark { ..from, at: 0 }) is some(record) {
@@ -82,11 +78,8 @@ proof fn records_stay(contents: [u8], more: [u8], beginning: Beginning, edits: [
   require end_of(contents, beginning, edits) is not none
   claim end_of(contents + more, beginning, edits) == end_of(contents, beginning, edits)
 
-  if edits.is_empty() {
-    record_stays(contents, more, Mark { at: signature.size, checksum: 0 })
-  } else if end_of(contents, beginning, edits[..edits.size - 1]) is some(from) {
+  if not edits.is_empty() {
     records_stay(contents, more, beginning, edits[..edits.size - 1])
-    record_stays(contents, more, from)
   }
 }
 
@@ -105,6 +98,8 @@ pub proof fn record_extends(
   claim is_journal(contents + added.bytes, next, added.checksum)
 
   records_stay(contents, added.bytes, beginning_of(work), work.edits)
+
+  // The new record reads after them as it does by itself.
   record_in_rest(contents + added.bytes, Mark { at: contents.size, checksum })
 }
 

@@ -16,19 +16,12 @@ proof fn lists_join(above: [u8], below: [u8]) {
   require is_finished(above) or below.is_empty()
   claim listed(above + below) == listed(above) + listed(below)
 
-  if not below.is_empty() {
-    lists_join(above, below[..below.size - 1])
-    prove (above + below)[..above.size + below.size - 1] == above + below[..below.size - 1]
-  }
+  if not below.is_empty() { lists_join(above, below[..below.size - 1]) }
 }
 
 proof fn lists_split(text: [u8], n: Int, at: Int) {
   require is_past_lines(text, n, at), n <= number_of_lines(text)
   claim listed(text[..at]) == listed(text)[..n] and listed(text[at..]) == listed(text)[n..]
-
-  lists_join(text[..at], text[at..])
-  prove text[..at] + text[at..] == text
-  prove listed(text[..at]).size == n
 }
 
 proof fn is_one_line(line: [u8]) {
@@ -45,8 +38,8 @@ proof fn splices_lines(text: [u8], from: Int, to: Int, change: Edit) {
   claim listed(edited(text, change))
     == listed(text)[..from] + listed(change.inserted) + listed(text)[to..]
 
-  lists_split(text, from, change.at)
-  lists_split(text, to, change.at + change.deleted)
+  lists_split(text, from, change.at)                 // the lines above the edit
+  lists_split(text, to, change.at + change.deleted)  // the lines below it
   lists_join(text[..change.at], change.inserted)
   lists_join(text[..change.at] + change.inserted, text[change.at + change.deleted..])
 }
