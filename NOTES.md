@@ -24,10 +24,13 @@
 - The edit that was under way at a crash or a disk failure may be recovered too, though it was never
   acknowledged.
 - A recovery file with bytes that can't be read, as a power cut may leave, is offered up to that
-  point, and stays until the user discards it, even once it has been resumed and saved. One whose
-  beginning can't be read is reported by name and left alone.
+  point, and stays until the user discards it, even once it has been resumed and saved. Resuming it
+  copies its edits to a new recovery file, and is refused if that can't be written. One whose
+  beginning can't be read, or that you may not read, is reported by name and left alone.
 - A recovery file that's removed or cut during a session is written again at the next edit or on
-  leaving. If that fails, so does `quit`, but Ctrl-D leaves anyway.
+  leaving. If that fails, or the file's name can't be synced, `quit` is refused, but Ctrl-D leaves
+  anyway.
+- A read-only document can be edited, but neither `save` nor `overwrite` replaces it.
 - A session can't be resumed over unsaved edits. Nor can it be resumed or discarded if another
   editor has taken it up since it was listed.
 - A save replaces the file by a rename. It keeps the mode, and other hard links keep the old text.

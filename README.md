@@ -60,27 +60,58 @@ Commands can be piped in, and then the first one that fails ends the run with ex
 2 means that the document couldn't be opened, or that the editor couldn't go on or end cleanly.
 
 ## What's proved
-- An edit command succeeds only after a record has been appended and synced. An edit that can't be
-  recorded isn't made. A session's text is always its starting text with its edits made in order.
-- The document is replaced only while a `save` or `overwrite` that you typed is carried out, and
-  only with the session's text. `save` asks to replace it only if it held the session's starting
-  text or its current one.
+The proofs are about the file calls that jot makes, their order and their bytes. They tell open files
+apart by name. They don't show that a disk keeps what was synced, that a lock keeps others out, or
+that no other program changes a file between a check and the next call.
+
+**Acknowledged edits can be recovered, in order.**
+- When an edit is acknowledged, what has been written to the recovery file and synced is exactly the
+  session's starting text and all of its edits, this one last. An edit that can't be recorded isn't
+  made.
+- Those bytes replay as that same session. Whatever follows them, all of its edits come back first.
+- A new recovery file has the whole session, and is locked and synced, before it's renamed into
+  place. Nothing is added to it until a folder has been synced after that.
+- With unsaved edits, `quit` succeeds only if the recovery file has just been written, still has its
+  name and size, or replays with every edit.
+
+**Your document changes only when you save.**
+- It's replaced only while a `save` or `overwrite` that you typed is carried out, and only with the
+  session's text. `save` asks to replace it only if it held the session's starting text or its
+  current one.
+- Apart from that, jot creates, renames and removes only files that are named as this document's
+  drafts and recovery files, and the document's own name is never one of those. It renames over no
+  file but the recovery file that it holds, and never clears a recovery file away as a draft.
+
+**A session is thrown away unasked only if it's saved.**
+- Apart from `discard` and `revert`, a recovery file is removed only if its own bytes replayed with
+  no damage, and gave exactly what was just read from the document and synced.
 - The three verdicts are given as in the table above.
-- Apart from `discard`, `revert` and clearing away drafts, a file is removed only if its replay met
-  no damage and gave exactly the bytes that were just read from the document.
-- An insertion, a deletion or a replacement covers exactly the numbered lines that it's given.
+
+**Sessions aren't mixed up.**
+- `resume N` and `discard N` act on the session that was last described with that number. `resume`
+  brings back its starting text and edits, and is refused if you have edits of your own.
+- Another run's file is offered or removed only once it has been locked. To be resumed or discarded,
+  it has to be locked exclusively, and be the same file, of the same size and time, as was listed.
+
+**An edit changes only the lines that you named.**
+- An edit command makes one edit, with the line numbers and the text that you typed. Once it has been
+  understood, it's refused only if a line is missing or the edit can't be recorded.
+- Every other line stays as it was, except that a last line with no ending gets one when a line is
+  added after it.
 
 ## What's only tested
-- That the bytes in a recovery file read back as the edits that were made, and that torn and damaged
-  records are told apart.
 - That edits survive a kill, a hangup, a power cut and a full or failing disk. Those are simulated
-  at each file operation, and the kill and the hangup are also tried for real.
-- That editors which run at once leave each other's sessions alone, and lose no saved line.
-- That recovery files and drafts are never mistaken for the document or for each other.
-- That the replay which decides a removal is that file's own, and that a recovery file which is
-  written again keeps all of its edits.
-- Reading commands and passing on their line numbers, the bytes of a new line, and all that's
-  displayed.
+  at each file operation, and the kill and the hangup are also tried for real. That the folder which
+  is synced is the document's.
+- That every abandoned session is found, and that a valid `save`, `resume` or `discard` is accepted.
+- That torn and damaged records are told apart and give no edit, and that a recovery file from the
+  first version still replays.
+- That an editor keeps its lock while its session lasts, so that editors which run at once leave
+  each other's sessions alone, and that they lose no saved line.
+- That one document's recovery files aren't taken for another's.
+- An unwritable folder, a read-only or unreadable document and another user's recovery file, all for
+  real. The last is tried only when the tests run as root.
+- Splitting the input into lines, understanding every valid command, and all that's displayed.
 
 That an edit lies within the text is checked on every call.
 
