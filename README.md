@@ -103,7 +103,8 @@ that no other program changes a file between a check and the next call.
 - That edits survive a kill, a hangup, a power cut and a full or failing disk. Those are simulated
   at each file operation, and the kill and the hangup are also tried for real. That the folder which
   is synced is the document's.
-- That every abandoned session is found, and that a valid `save`, `resume` or `discard` is accepted.
+- That every abandoned session is found, that a saved one does get discarded, and that a valid `save`,
+  `revert`, `resume` or `discard` is carried out.
 - That torn and damaged records are told apart and give no edit, and that a recovery file from the
   first version still replays.
 - That an editor keeps its lock while its session lasts, so that editors which run at once leave
