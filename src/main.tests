@@ -241,6 +241,26 @@ test "a recovery file that someone removes or empties is written again" with sce
   })
 }
 
+test "a recovery file that's written over, and keeps its size, is written again" with scenarios {
+  with_notes(() => {
+    running = start_jot(["delete 1"])
+    name = side_files()[0]
+    main_host().run_function(() => {
+      file = io.open_to_write("./{name}")
+      file.write_at(file.size() - 6, "??")
+    })
+
+    if each(true, false) {
+      running.type_text("quit\r")
+      expect running.wait_for_exit(1m) == 0
+      expect recorded_texts() == ["two\nthree\n"]
+    } else {
+      type_line(running, "delete 1")
+      expect recorded_texts() == ["three\n"]
+    }
+  })
+}
+
 test "quitting on a full disk keeps the edits that were acknowledged" with scenarios {
   with_notes(() => {
     running = start_jot(["delete 1"])
