@@ -623,6 +623,68 @@ test "a session that's carried on after a failure survives the next power cut" w
   })
 }
 
+// What another program may do to a recovery file. `at` is a place in it, from 0 for its first byte
+// to 255 for its last.
+type Meddling = removed | replaced | cut(at: u8) | written_over(at: u8) | extended
+
+fn Meddling.happen_to(self, name: Str) {
+  contents = read_file_bytes(name) else []
+  if contents.is_empty() { return }
+
+  last = contents.size - 1
+  path: Path = "./{name}"
+  main_host().run_function(() => match self {
+    :removed => io.remove(path)
+    :replaced => io.save(path, "something else")
+    :cut(at) => io.open_to_write(path).resize(last * Int(at) / 255)
+    :written_over(at) => {
+      offset = last * Int(at) / 255
+      io.open_to_write(path).write_at(offset, [~contents[offset]])
+    }
+    :extended => io.open_to_write(path).add("something more")
+  })
+}
+
+type Event = typing | meddling(Meddling)
+type Events = List<Event> where it.size <= 8
+type Leaving = quit | end_of_input
+
+// Whether the next run would offer a session with this text.
+fn can_be_recovered(text: Str) -> Bool {
+  side_files().any(name => {
+    not name.ends_with(".draft")
+      and journal.replay(read_file_bytes(name) else [])?.session.text == text.bytes
+  })
+}
+
+test "whatever has happened, each edit and leaving make the whole text recoverable" (
+  events: Events,
+  leaving: Leaving,
+) with scenarios {
+  with_notes(() => {
+    running = start_jot(["append first"])
+    var text = "{original}first\n"
+    for number, event in events {
+      match event {
+        :typing => {
+          type_line(running, "append {number}")
+          text.add("{number}\n")
+          expect can_be_recovered(text)
+        }
+        :meddling(meddling) => for name in side_files() { meddling.happen_to(name) }
+      }
+    }
+
+    match leaving {
+      :quit => running.type_text("quit\r")
+      :end_of_input => running.close_input()
+    }
+
+    expect running.wait_for_exit(1m) == 0
+    expect can_be_recovered(text) and read_file("notes") == original
+  })
+}
+
 test "a session isn't lost to a matching file that was never synced" with scenarios {
   with_notes(() => {
     abandon(["append a"])

@@ -214,25 +214,28 @@ fn Recorder.publish(self, document: Document, draft: Held, contents: [u8]) -> Te
   name
 }
 
+// Whether the latest read was of this file, and found all of `work` in it.
+spec fn reads_back_as(name: Str, work: Session) -> Bool {
+  last io.File.read_all(file) returned contents
+    and file.name == name
+    and (journal.has_session(contents, work)
+      or (last journal.replay(replayed) returned some(found)
+        and replayed == contents
+        and found.session.includes(work)))
+}
+
 // Makes sure that the recovery file is still there with all of `work`, before it's left behind. If
 // the disk allows, that also drops what a refused edit has left at its end.
 pub fn Recorder.repair(edit self, document: Document, work: Session) {
   proved require @belongs_to(document), @keeps_up_with(work)
   claim @belongs_to(document) and @keeps_up_with(work)
 
-  // It succeeds only if the file has just been written, is as it was left, or replays with every
-  // edit.
+  // It succeeds only if the file has just been written, or has been read back with every edit.
   claim if succeeds and not work.edits.is_empty() {
     not @has_unsynced_name
       and @held is some(held)
       and (Recorder.rewrite returned _
-        or (@has_recorded(work)
-          and is_seen_in_place(held.name)
-          and last io.File.size returned size
-          and size == @size)
-        or (is_seen_in_place(held.name)
-          and last journal.replay returned some(found)
-          and found.session.includes(work)))
+        or (is_seen_in_place(held.name) and reads_back_as(held.file.name, work)))
   }
 
   if work.edits.is_empty() or @is_as_written(document) { return }
