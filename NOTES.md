@@ -27,7 +27,7 @@
   point, and stays until the user discards it, even once it has been resumed and saved. Resuming it
   copies its edits to a new recovery file, and is refused if that can't be written. One whose
   beginning can't be read, or that you may not read, is reported by name and left alone.
-- A recovery file that's removed or cut during a session is written again at the next edit or on
+- A recovery file that's removed or changed during a session is written again at the next edit or on
   leaving. If that fails, or the file's name can't be synced, `quit` is refused, but Ctrl-D leaves
   anyway.
 - A read-only document can be edited, but neither `save` nor `overwrite` replaces it.

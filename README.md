@@ -71,8 +71,8 @@ that no other program changes a file between a check and the next call.
 - Those bytes replay as that same session. Whatever follows them, all of its edits come back first.
 - A new recovery file has the whole session, and is locked and synced, before it's renamed into
   place. Nothing is added to it until a folder has been synced after that.
-- With unsaved edits, `quit` succeeds only if the recovery file has just been written, still has its
-  name and size, or replays with every edit.
+- With unsaved edits, `quit` succeeds only if the recovery file has just been written, or still has
+  its name and has been read back with every edit.
 
 **Your document changes only when you save.**
 - It's replaced only while a `save` or `overwrite` that you typed is carried out, and only with the
@@ -103,6 +103,8 @@ that no other program changes a file between a check and the next call.
 - That edits survive a kill, a hangup, a power cut and a full or failing disk. Those are simulated
   at each file operation, and the kill and the hangup are also tried for real. That the folder which
   is synced is the document's.
+- That an edit isn't added to a recovery file that another program has changed. jot tells by the
+  file's size and time, so a change that keeps both is found only on leaving.
 - That every abandoned session is found, that a saved one does get discarded, and that a valid `save`,
   `revert`, `resume` or `discard` is carried out.
 - That torn and damaged records are told apart and give no edit, and that a recovery file from the

@@ -8,6 +8,7 @@ pub type Recorder {
   held: Held? = none,
   size: Int = 0,
   checksum: u32? = none,
+  stat: io.Stat? = none,  // the file's, just after this editor last wrote to it
   has_unsynced_name: Bool = false,
   // all that was added to the file, if there's a checksum
   written: ProofOnly<List<u8>> = proof_only([]),
@@ -96,8 +97,13 @@ fn Recorder.append(edit self, document: Document, work: ProofOnly<Session>, chan
   }
 
   (some(held), some(checksum)) = (@held, @checksum.take()) else fail document.error(:changed)
+
+  // An edit can't be replayed unless all that comes before it is still there.
+  if held.file.stat() != @stat { fail held.file.error(:changed) }
+
   added = journal.encode_edit(checksum, change)
   held.file.add(added.bytes)
+  @stat = held.file.stat()
   held.file.sync()
 
   size = @size + added.bytes.size
@@ -149,6 +155,7 @@ fn Recorder.rewrite(edit self, document: Document, work: Session) {
   @held = Held { name, file: take draft.file }
   (@size, @written) = (encoded.bytes.size, proof_only(encoded.bytes))
   @has_unsynced_name = true
+  @stat = @held?.file.stat()
   document.sync_folder()
   (@checksum, @has_unsynced_name) = (encoded.checksum, false)
 }
@@ -238,17 +245,18 @@ pub fn Recorder.repair(edit self, document: Document, work: Session) {
         or (is_seen_in_place(held.name) and reads_back_as(held.file.name, work)))
   }
 
-  if work.edits.is_empty() or @is_as_written(document) { return }
+  if work.edits.is_empty() or @is_as_written(document, work) { return }
   @rewrite(document, work) catch e {
     if not @can_recover(document, work) { fail e }
   }
 }
 
-fn Recorder.is_as_written(self, document: Document) -> Bool {
-  @checksum is not none
-    and @held is some(held)
-    and held.is_in_place(document.folder)
-    and held.file.size() == @size
+// A file that can't be read has to be written again too.
+fn Recorder.is_as_written(self, document: Document, work: Session) -> Bool {
+  (some(held), some(_)) = (@held, @checksum) else return false
+  if not held.is_in_place(document.folder) { return false }
+  contents = held.file.read_all() catch _ { return false }
+  contents == journal.encode(work).bytes
 }
 
 // The file's size can't tell this, since a refused edit may have filled a file that was cut.
