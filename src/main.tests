@@ -308,6 +308,20 @@ test "quit isn't fooled by a cut recovery file that a refused edit has filled" w
   })
 }
 
+test "an edit that was refused can't undo one that was acknowledged" with scenarios {
+  with_notes(() => {
+    running = start_jot(["append four"])
+    set_disk_fault(:error_after(0))
+    type_line(running, "delete 4")
+    expect running.stderr().contains("not edited")
+
+    if each(true, false) { running.signal(:hup) } else { running.type_text("quit\r") }
+    expect running.wait_for_exit(1m) is not none
+    set_disk_fault(:ok)
+    expect offered().starts_with("session 1, from TODAY, 1 edit: safe to resume\n")
+  })
+}
+
 test "a second quit doesn't trust a name that the first couldn't sync" with scenarios {
   with_notes(() => {
     running = start_jot(["delete 1"])
