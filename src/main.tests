@@ -659,7 +659,8 @@ fn Meddling.happen_to(self, name: Str) {
   })
 }
 
-type Event = typing | meddling(Meddling)
+type Syncs = Int where 0 <= it <= 3
+type Event = typing | typing_as_disk_fails(after: Syncs) | meddling(Meddling)
 type Events = List<Event> where it.size <= 8
 type Leaving = quit | end_of_input
 
@@ -684,6 +685,15 @@ test "whatever has happened, each edit and leaving make the whole text recoverab
           type_line(running, "append {number}")
           text.add("{number}\n")
           expect can_be_recovered(text)
+        }
+        :typing_as_disk_fails(syncs) => {
+          (was_recoverable, inserted) = (can_be_recovered(text), running.stdout().count("inserted"))
+          set_disk_fault(:error_after(syncs))
+          type_line(running, "append {number}")
+          set_disk_fault(:ok)
+          is_acknowledged = running.stdout().count("inserted") > inserted
+          if is_acknowledged { text.add("{number}\n") }
+          if is_acknowledged or was_recoverable { expect can_be_recovered(text) }
         }
         :meddling(meddling) => for name in side_files() { meddling.happen_to(name) }
       }

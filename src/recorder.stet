@@ -221,14 +221,14 @@ fn Recorder.publish(self, document: Document, draft: Held, contents: [u8]) -> Te
   name
 }
 
-// Whether the latest read was of this file, and found all of `work` in it.
+// Whether the latest read was of this file, and found all of `work` in it and no other edit.
 spec fn reads_back_as(name: Str, work: Session) -> Bool {
   last io.File.read_all(file) returned contents
     and file.name == name
-    and (journal.has_session(contents, work)
+    and ((any checksum: u32 { journal.is_journal(contents, work, checksum) })
       or (last journal.replay(replayed) returned some(found)
         and replayed == contents
-        and found.session.includes(work)))
+        and found.session == work))
 }
 
 // Makes sure that the recovery file is still there with all of `work`, before it's left behind. If
@@ -237,7 +237,7 @@ pub fn Recorder.repair(edit self, document: Document, work: Session) {
   proved require @belongs_to(document), @keeps_up_with(work)
   claim @belongs_to(document) and @keeps_up_with(work)
 
-  // It succeeds only if the file has just been written, or has been read back with every edit.
+  // It succeeds only if the file has just been written, or has been read back as just this session.
   claim if succeeds and not work.edits.is_empty() {
     not @has_unsynced_name
       and @held is some(held)
