@@ -21,8 +21,9 @@
 - A `.draft` beside it is a recovery file that was still being written. The next run removes it.
 - Sessions go with the document's name, after symbolic links are resolved. They don't follow a
   rename or a hard link.
-- The edit that was under way at a crash or a disk failure may be recovered too, though it was never
-  acknowledged.
+- The edit that was under way at a crash may be recovered too, though it was never acknowledged. So
+  may a refused one, if the disk won't let its record be cut off. `quit` is then refused until the
+  recovery file can be written again.
 - A recovery file with bytes that can't be read, as a power cut may leave, is offered up to that
   point, and stays until the user discards it, even once it has been resumed and saved. Resuming it
   copies its edits to a new recovery file, and is refused if that can't be written. One whose

@@ -69,10 +69,11 @@ that no other program changes a file between a check and the next call.
   session's starting text and all of its edits, this one last. An edit that can't be recorded isn't
   made.
 - Those bytes replay as that same session. Whatever follows them, all of its edits come back first.
+- When a write to the recovery file has failed, it's cut back only to the end of those bytes.
 - A new recovery file has the whole session, and is locked and synced, before it's renamed into
   place. Nothing is added to it until a folder has been synced after that.
 - With unsaved edits, `quit` succeeds only if the recovery file has just been written, or still has
-  its name and has been read back with every edit.
+  its name and has been read back with those edits and no others.
 
 **Your document changes only when you save.**
 - It's replaced only while a `save` or `overwrite` that you typed is carried out, and only with the
@@ -105,6 +106,7 @@ that no other program changes a file between a check and the next call.
   is synced is the document's.
 - That an edit isn't added to a recovery file that another program has changed. jot tells by the
   file's size and time, so a change that keeps both is found only on leaving.
+- That the record of a refused edit is taken out of the recovery file.
 - That every abandoned session is found, that a saved one does get discarded, and that a valid `save`,
   `revert`, `resume` or `discard` is carried out.
 - That torn and damaged records are told apart and give no edit, and that a recovery file from the

@@ -55,6 +55,7 @@ claim never uses io.Folder.create_new except [recovery.new_draft]
 claim never uses io.Folder.rename except [recovery.Recorder.publish]
 claim never uses io.Folder.rename_new except [recovery.Recorder.publish]
 claim never uses io.File.add except [recovery.Recorder.publish, recovery.Recorder.append]
+claim never uses system.Disk.truncate_and_reopen except [recovery.Recorder.append]
 
 // Nothing else changes a file, or unlocks one that's still open.
 claim never uses files except [
@@ -68,6 +69,7 @@ claim never uses files except [
   io.File.add,
   io.File.sync,
   io.File.lock,
+  system.Disk.truncate_and_reopen,
   file_changes.Snapshot.replace_if_unchanged,
 ]
 

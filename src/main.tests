@@ -322,6 +322,24 @@ test "an edit that was refused can't undo one that was acknowledged" with scenar
   })
 }
 
+test "quit is refused while a refused edit can't be taken out of the recovery file" with scenarios {
+  with_notes(() => {
+    running = start_jot(["append four"])
+    set_folder_mode(0o555)
+    main_host().edit_disk(disk => { disk.failing_changes = [1, 0] })  // the sync, and the cut
+    type_line(running, "delete 4")
+    expect recorded_texts() == [original]
+    type_line(running, "quit")
+    expect running.stderr().contains("your unsaved edits can't be kept")
+    expect offered() == "1 session is open elsewhere\n"
+
+    set_folder_mode(0o755)
+    running.type_text("quit\r")
+    expect running.wait_for_exit(1m) == 0
+    expect recorded_texts() == ["{original}four\n"]
+  })
+}
+
 test "a second quit doesn't trust a name that the first couldn't sync" with scenarios {
   with_notes(() => {
     running = start_jot(["delete 1"])

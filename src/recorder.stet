@@ -89,6 +89,9 @@ fn Recorder.append(edit self, document: Document, work: ProofOnly<Session>, chan
 
   claim if succeeds { writes_are_synced() }
 
+  // No acknowledged edit is ever cut off.
+  claim before Disk.truncate_and_reopen(_, size) { size == (old @written).size }
+
   // Once they're synced, the file is seen to have its name still, and no other bytes.
   claim after io.File.sync returned _ {
     if succeeds {
@@ -102,13 +105,10 @@ fn Recorder.append(edit self, document: Document, work: ProofOnly<Session>, chan
   if held.file.stat() != @stat { fail held.file.error(:changed) }
 
   added = journal.encode_edit(checksum, change)
-  held.file.add(added.bytes)
-  @stat = held.file.stat()
-  held.file.sync()
-
   size = @size + added.bytes.size
-  if not held.is_in_place(document.folder) or held.file.size() != size {
-    fail held.file.error(:changed)
+  @stat = held.add_durably(document, added.bytes, size) catch e {
+    @cut_back()
+    fail e
   }
 
   prove every next: Session {
@@ -121,6 +121,23 @@ fn Recorder.append(edit self, document: Document, work: ProofOnly<Session>, chan
 
   (@size, @checksum) = (size, added.checksum)
   @written = proof_only(@written + added.bytes)
+}
+
+// Fails unless the file then has its name still, and is of this size. Returns its new stat.
+fn Held.add_durably(self, document: Document, added: [u8], size: Int) -> io.Stat {
+  @file.add(added)
+  stat = @file.stat()
+  @file.sync()
+  if not @is_in_place(document.folder) or @file.size() != size { fail @file.error(:changed) }
+  stat
+}
+
+// Drops the record of an edit that has failed, if the disk allows, or recovery would make the edit.
+fn Recorder.cut_back(edit self) {
+  edit held = @held else return
+  if Disk.truncate_and_reopen(held.file.handle, @size) is :ok(reopened) {
+    held.file = io.File.of(reopened, held.file.name)
+  }
 }
 
 // Replaces the recovery file with a new one for all of `work`. That's locked, whole and synced
@@ -259,12 +276,11 @@ fn Recorder.is_as_written(self, document: Document, work: Session) -> Bool {
   contents == journal.encode(work).bytes
 }
 
-// The file's size can't tell this, since a refused edit may have filled a file that was cut.
+// A torn end does no harm, but the whole record of a refused edit could undo the others.
 fn Recorder.can_recover(self, document: Document, work: Session) -> Bool {
   held = @held else return false
   if @has_unsynced_name or not held.is_in_place(document.folder) { return false }
-  found = journal.replay(held.file.read_all())?.session else return false
-  found.began == work.began and found.start == work.start and found.edits.starts_with(work.edits)
+  journal.replay(held.file.read_all())?.session == work
 }
 
 // Lets go of the recovery file, and returns whether it has been left for a later run to offer.

@@ -3,6 +3,7 @@
 part recorder, abandoned
 
 import io
+import system { Disk }
 import ./document { Document }
 import ./journal
 import ./names
