@@ -189,6 +189,25 @@ test "an edit survives a power cut in another folder, even one that has been mov
   })
 }
 
+test "editing and saving go on in a folder that has taken the place of the first" with scenarios {
+  scenarios.run(main, autostart: false, files: [("work/notes", original)], () => {
+    running = start_command("work/notes", has_terminal: true)
+    expect becomes_true(1m, () => running.stdout().ends_with("> "))
+    type_line(running, "delete 1")
+    is_moved = each(true, false)
+    main_host().run_function(() => {
+      if is_moved { io.rename("work", "backup") } else { io.remove_tree("work") }
+      io.make_folders("work")
+      io.save("work/notes", original)
+    })
+
+    for command in ["save", "append four", "save"] { type_line(running, command) }
+    expect running.stderr() == ""
+    expect read_file("work/notes") == "two\nthree\nfour\n"
+    if is_moved { expect read_file("backup/notes") == original }
+  })
+}
+
 test "nothing is left after looking, saving, or edits that cancel out" with scenarios {
   with_notes(() => {
     expect jot(each("print\n", "delete 1\nsave\n", "append x\ndelete 4\n")).exit_code == 0
