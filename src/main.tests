@@ -746,6 +746,63 @@ test "whatever has happened, each edit and leaving make the whole text recoverab
   })
 }
 
+// The ways in which the link `work` comes to lead to another folder.
+type Replacing = moving | removing | relinking
+type WorkEvent = typing | saving | replacing(Replacing)
+type WorkEvents = List<WorkEvent> where it.size <= 8
+
+// Makes a folder with these notes, and has `work` lead to it.
+fn set_up_work(folder: Path, notes: Str) {
+  io.make_folders(folder)
+  io.save("{folder}/notes", notes)
+  io.remove("work")
+  file_details.make_symlink(folder, "work")
+}
+
+test "the document is the one that its path leads to, whatever has happened to its folder" (
+  events: WorkEvents,
+) with scenarios {
+  scenarios.run(main, autostart: false, () => {
+    var text = "{original}", saved = "{original}", folder: Path = "./first"
+    main_host().run_function(() => set_up_work(folder, saved))
+    running = start_command("work/notes", has_terminal: true)
+    expect becomes_true(1m, () => running.stdout().ends_with("> "))
+
+    for number, event in events {
+      match event {
+        :typing => {
+          type_line(running, "append {number}")
+          text.add("{number}\n")
+        }
+        :saving => {
+          type_line(running, "save")
+          saved = text
+        }
+        :replacing(how) => main_host().run_function(() => {
+          match how {
+            :moving => io.rename(folder, "./moved-{number}")
+            :removing => io.remove_tree(folder)
+            :relinking => folder = "./linked-{number}"
+          }
+
+          set_up_work(folder, saved)
+        })
+      }
+
+      expect running.stderr() == ""
+      expect main_host().run_function(() => io.read_text("work/notes")) == saved
+    }
+
+    running.close_input()
+    expect running.wait_for_exit(1m) == 0
+    if text != saved {
+      expect run_command("work/notes", input: "resume 1\nsave\n").exit_code == 0
+    }
+
+    expect main_host().run_function(() => io.read_text("work/notes")) == text
+  })
+}
+
 test "a session isn't lost to a matching file that was never synced" with scenarios {
   with_notes(() => {
     abandon(["append a"])
