@@ -21,6 +21,9 @@
 - A `.draft` beside it is a recovery file that was still being written. The next run removes it.
 - Sessions go with the document's name, after symbolic links are resolved. They don't follow a
   rename or a hard link.
+- If another folder takes the place of the document's, the session goes on in the new one, and any
+  recovery file in the old one stays there. If the folder is only moved, edits are still recorded in
+  it, but to save them you have to quit and open the document by its new path.
 - The edit that was under way at a crash may be recovered too, though it was never acknowledged. So
   may a refused one, if the disk won't let its record be cut off. `quit` is then refused until the
   recovery file can be written again.

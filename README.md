@@ -113,6 +113,7 @@ that no other program changes a file between a check and the next call.
   first version still replays.
 - That an editor keeps its lock while its session lasts, so that editors which run at once leave
   each other's sessions alone, and that they lose no saved line.
+- That the session follows the document's path if another folder takes the place of its own.
 - That one document's recovery files aren't taken for another's.
 - An unwritable folder, a read-only or unreadable document and another user's recovery file, all for
   real. The last is tried only when the tests run as root.

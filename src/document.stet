@@ -20,6 +20,14 @@ pub fn Document.locate(named: Path) -> Document {
   }
 }
 
+// A save goes by the path, so all else has to follow that if another folder has taken this one's
+// place. If none can be opened there, as after a move, edits are still recorded in this one.
+pub fn Document.follow_path(edit self) {
+  claim @name == old @name and @path.display() == (old @path).display()
+
+  @folder = io.Folder.open_to_edit(@path.parent() else ".") catch _ { return }
+}
+
 // Returns none if the file is missing.
 pub fn Document.read(self) -> List<u8>? {
   @folder.read(@name) catch io.Error { reason: :missing, .. } { return none }

@@ -135,6 +135,7 @@ pub fn Editor.run(edit self, command: Command) -> Text {
   claim if succeeds and command is :quit { Recorder.repair(work: @session) returned _ }
   claim before Editor.save(_, may_overwrite) { may_overwrite == (command is :overwrite) }
 
+  @document.follow_path()
   match command {
     :print(none) => display.listing(@session.text, 1)
     :print(some(range)) => @print(range)
@@ -304,6 +305,7 @@ pub fn Editor.close(edit self) -> Text {
   claim before Recorder.rewrite(_, _, work) { work == old @session }
   claim before Recorder.finish(_, _) { Recorder.repair(work: old @session) returned _ }
 
+  @document.follow_path()
   @recorder.repair(@document, @session)
   if @recorder.finish(@document) { "your unsaved edits are kept for next time\n" } else { "" }
 }

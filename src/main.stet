@@ -50,7 +50,7 @@ claim never uses recovery.Recorder.rewrite except [Editor.run, Editor.close]
 claim never uses Editor.run except [obey]
 
 // Each function that's let off here has claims about the files that it changes.
-claim never uses io.Folder.open_to_edit except [Document.locate]
+claim never uses io.Folder.open_to_edit except [Document.locate, Document.follow_path]
 claim never uses io.Folder.create_new except [recovery.new_draft]
 claim never uses io.Folder.rename except [recovery.Recorder.publish]
 claim never uses io.Folder.rename_new except [recovery.Recorder.publish]

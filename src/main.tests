@@ -752,18 +752,18 @@ type WorkEvent = typing | saving | replacing(Replacing)
 type WorkEvents = List<WorkEvent> where it.size <= 8
 
 // Makes a folder with these notes, and has `work` lead to it.
-fn set_up_work(folder: Path, notes: Str) {
-  io.make_folders(folder)
-  io.save("{folder}/notes", notes)
+fn set_up_work(folder: Str, notes: Str) {
+  io.make_folders("./{folder}")
+  io.save("./{folder}/notes", notes)
   io.remove("work")
-  file_details.make_symlink(folder, "work")
+  file_details.make_symlink_below(io.Folder.open_to_edit("."), "work", folder)
 }
 
 test "the document is the one that its path leads to, whatever has happened to its folder" (
   events: WorkEvents,
 ) with scenarios {
   scenarios.run(main, autostart: false, () => {
-    var text = "{original}", saved = "{original}", folder: Path = "./first"
+    var text = "{original}", saved = "{original}", folder = "first"
     main_host().run_function(() => set_up_work(folder, saved))
     running = start_command("work/notes", has_terminal: true)
     expect becomes_true(1m, () => running.stdout().ends_with("> "))
@@ -780,9 +780,9 @@ test "the document is the one that its path leads to, whatever has happened to i
         }
         :replacing(how) => main_host().run_function(() => {
           match how {
-            :moving => io.rename(folder, "./moved-{number}")
-            :removing => io.remove_tree(folder)
-            :relinking => folder = "./linked-{number}"
+            :moving => io.rename("./{folder}", "./moved-{number}")
+            :removing => io.remove_tree("./{folder}")
+            :relinking => folder = "linked-{number}"
           }
 
           set_up_work(folder, saved)
