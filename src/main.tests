@@ -280,6 +280,19 @@ test "a recovery file that's written over, and keeps its size, is written again"
   })
 }
 
+test "a removed recovery file is written again even if the output has been closed" with scenarios {
+  with_notes(() => {
+    running = start_command("notes")
+    running.type_text("delete 1\n")
+    expect becomes_true(1m, () => running.stdout().contains("deleted"))
+    remove_file(side_files()[0])
+    running.close_output()
+    running.type_text("print\n")
+    expect running.wait_for_exit(1m) == 2
+    expect recorded_texts() == ["two\nthree\n"]
+  })
+}
+
 test "quitting on a full disk keeps the edits that were acknowledged" with scenarios {
   with_notes(() => {
     running = start_jot(["delete 1"])
