@@ -303,6 +303,7 @@ fn Editor.prepare_to_quit(edit self) -> Text {
 // Ends the session. Quitting never loses typing: what wasn't saved is offered the next time.
 pub fn Editor.close(edit self) -> Text {
   claim before Recorder.rewrite(_, _, work) { work == old @session }
+  claim Recorder.repair(work: old @session) called
   claim before Recorder.finish(_, _) { Recorder.repair(work: old @session) returned _ }
 
   @document.follow_path()

@@ -132,6 +132,9 @@ fn converse(edit open: Editor) -> u8 {
 }
 
 fn edit_file(path: Path) -> u8 {
+  // However the conversation ends, the editor gets to check that its edits are kept.
+  claim after Editor.run returned _ { Editor.close called }
+
   var open = Editor.open(path)
   io.write_stdout(open.greet())
   exit_code = converse(edit open)
