@@ -137,7 +137,11 @@ fn edit_file(path: Path) -> u8 {
 
   var open = Editor.open(path)
   io.write_stdout(open.greet())
-  exit_code = converse(edit open)
+  exit_code = converse(edit open) catch e {
+    _ = open.close()
+    fail e
+  }
+
   io.write_stdout(open.close())
   exit_code
 }
