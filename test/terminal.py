@@ -1,0 +1,73 @@
+#!/usr/bin/env python3
+"""Types at the built editor, $PROGRAM, on a real terminal, whose line editing isn't simulated."""
+import os
+import pty
+import shutil
+import signal
+import termios
+from pathlib import Path
+
+PROGRAM = os.environ["PROGRAM"]
+CTRL_D = b"\x04"
+
+
+class Editor:
+    def __init__(self, notes):
+        self.pid, self.terminal = pty.fork()
+        if self.pid == 0:
+            os.execv(PROGRAM, [PROGRAM, notes])
+
+        modes = termios.tcgetattr(self.terminal)
+        modes[3] &= ~termios.ECHO
+        termios.tcsetattr(self.terminal, termios.TCSANOW, modes)
+        self.press(b"")
+
+    def press(self, keys):
+        """Returns what's shown up to the next prompt, or until the editor has gone."""
+        while keys:
+            keys = keys[os.write(self.terminal, keys) :]
+
+        shown = b""
+        while not shown.endswith(b"> "):
+            try:
+                shown += os.read(self.terminal, 4096)
+            except OSError:
+                break
+        return shown
+
+    def exit_code(self):
+        return os.waitstatus_to_exitcode(os.waitpid(self.pid, 0)[1])
+
+
+def ctrl_d_keeps_edits():
+    editor = Editor("kept")
+    editor.press(b"append one\n")
+    assert editor.press(CTRL_D) == b"\r\nyour unsaved edits are kept for next time\r\n"
+    assert editor.exit_code() == 0
+
+
+def ctrl_d_with_the_only_copy():
+    os.mkdir("work")
+    editor = Editor("work/notes")
+    editor.press(b"append one\n")
+    shutil.rmtree("work")
+    for _ in range(2):
+        shown = editor.press(CTRL_D)
+        assert b"your unsaved edits can't be kept" in shown and shown.endswith(b"> "), shown
+        assert b"   1  one" in editor.press(b"print\n")
+
+    os.mkdir("work")
+    editor.press(b"save\n")
+    assert Path("work/notes").read_bytes() == b"one\n"
+
+    # Two in a row leave anyway, since the terminal may have gone.
+    editor.press(b"append two\n")
+    shutil.rmtree("work")
+    editor.press(CTRL_D)
+    editor.press(CTRL_D)
+    assert editor.exit_code() == 2
+
+
+signal.alarm(120)
+ctrl_d_keeps_edits()
+ctrl_d_with_the_only_copy()
