@@ -112,6 +112,11 @@ fn obey(edit open: Editor, typed: [u8]) -> commands.Command? {
 // A person can correct a mistake, but a script's later commands would go on with the wrong text. So
 // unless the input is a terminal, the first failure ends the run.
 fn converse(edit open: Editor) -> u8 {
+  // A person never leaves without going through `quit`, which warns if the edits can't be kept.
+  claim fails
+    or Terminal.is_terminal never returned true
+    or (last obey(_, typed) returned done and (done is some(:quit) or typed == "quit".bytes))
+
   is_interactive = Terminal.is_terminal(:input)
   var input = io.stdin()
   loop {
