@@ -32,8 +32,8 @@
   copies its edits to a new recovery file, and is refused if that can't be written. One whose
   beginning can't be read, or that you may not read, is reported by name and left alone.
 - A recovery file that's removed or changed during a session is written again at the next edit or on
-  leaving. If that fails, or the file's name can't be synced, `quit` is refused, but Ctrl-D leaves
-  anyway.
+  leaving. If that fails, or the file's name can't be synced, `quit` and Ctrl-D are refused. A
+  second Ctrl-D in a row leaves anyway.
 - A read-only document can be edited, but neither `save` nor `overwrite` replaces it.
 - A session can't be resumed over unsaved edits. Nor can it be resumed or discarded if another
   editor has taken it up since it was listed.

@@ -74,7 +74,7 @@ that no other program changes a file between a check and the next call.
   place. Nothing is added to it until a folder has been synced after that.
 - With unsaved edits, `quit` succeeds only if the recovery file has just been written, or still has
   its name and has been read back with those edits and no others. That check is also made
-  when the input ends, or the input or the output fails.
+  when the input ends, or the input or the output fails. At a terminal, Ctrl-D is tried as `quit`.
 
 **Your document changes only when you save.**
 - It's replaced only while a `save` or `overwrite` that you typed is carried out, and only with the

@@ -114,18 +114,24 @@ fn obey(edit open: Editor, typed: [u8]) -> commands.Command? {
 fn converse(edit open: Editor) -> u8 {
   // A person never leaves without going through `quit`, which warns if the edits can't be kept.
   claim fails
-    or Terminal.is_terminal never returned true
+    or Terminal.is_terminal returned false
     or (last obey(_, typed) returned done and (done is some(:quit) or typed == "quit".bytes))
 
   is_interactive = Terminal.is_terminal(:input)
-  var input = io.stdin()
+  var input = io.stdin(), has_just_ended = false
   loop {
     if is_interactive { io.write_stdout("> ") }
-    typed = input.read_line() else {
+    line = input.read_line()
+    if line is none {
       if is_interactive { io.write_stdout("\n") }
-      return 0
+
+      // A terminal that has gone would end its input for ever.
+      if not is_interactive or has_just_ended { return 0 }
+      input = io.stdin()  // A Reader that has ended reads no more.
     }
 
+    has_just_ended = line is none
+    typed = line else copy "quit".bytes  // Ctrl-D
     if typed.trim().is_empty() { continue }
 
     match obey(edit open, typed) {
