@@ -68,6 +68,18 @@ def ctrl_d_with_the_only_copy():
     assert editor.exit_code() == 2
 
 
+def pasted_paragraph():
+    Path("essay").write_bytes(b"draft\n")
+    editor = Editor("essay")
+    shown = editor.press(b"change 1 " + b"word " * 1000 + b"\n")
+    assert b"the terminal may have cut" in shown, shown
+    editor.press(b"save\n")
+    assert Path("essay").read_bytes() == b"draft\n"
+    editor.press(CTRL_D)
+    assert editor.exit_code() == 0
+
+
 signal.alarm(120)
 ctrl_d_keeps_edits()
 ctrl_d_with_the_only_copy()
+pasted_paragraph()
