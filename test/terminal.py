@@ -79,7 +79,26 @@ def pasted_paragraph():
     assert editor.exit_code() == 0
 
 
+def lines_of_any_length():
+    """What's acknowledged is just what was typed, and all that a terminal can hold is accepted."""
+    editor = Editor("lengths")
+    expected = b""
+    for size in [3, 255, 256, 1024, *range(4085, 4105), 8191, 8192, 100_000]:
+        for letter in ["x", " ", "é", "𝄞"]:
+            text = (letter.encode() * size)[: size - len(b"a .")] + b"."
+            is_acknowledged = b"inserted" in editor.press(b"a " + text + b"\n")
+            assert is_acknowledged or size >= 4095, size
+            if is_acknowledged:
+                expected += text + b"\n"
+            editor.press(b"save\n")
+            assert Path("lengths").read_bytes() == expected, f"a line of {size} bytes was changed"
+
+    editor.press(CTRL_D)
+    assert editor.exit_code() == 0
+
+
 signal.alarm(120)
 ctrl_d_keeps_edits()
 ctrl_d_with_the_only_copy()
+lines_of_any_length()
 pasted_paragraph()
