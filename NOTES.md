@@ -41,4 +41,5 @@
   Another program's write in the instant before that rename can't be seen.
 - A document may hold any bytes. Control characters and invalid UTF-8 are shown as `\xNN`.
 - A line that the editor writes always has an ending: CR LF if the first line has that, or else LF.
-- Linux cuts a line that's typed at a terminal to 4,095 bytes. Piped lines have no limit.
+- Linux cuts a line that's typed at a terminal to 4,095 bytes, so one of that size is refused. If
+  you erase part of a cut line before Enter, jot can't tell. Piped lines have no limit.

@@ -118,6 +118,7 @@ that no other program changes a file between a check and the next call.
 - That one document's recovery files aren't taken for another's.
 - An unwritable folder, a read-only or unreadable document and another user's recovery file, all for
   real. The last is tried only when the tests run as root.
+- That a line which the terminal has cut is refused, and that editing goes on after a refused Ctrl-D.
 - Splitting the input into lines, understanding every valid command, and all that's displayed.
 
 That an edit lies within the text is checked on every call.

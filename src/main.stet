@@ -109,6 +109,9 @@ fn obey(edit open: Editor, typed: [u8]) -> commands.Command? {
   command
 }
 
+// Linux drops the rest of a longer line at a terminal, and gives no sign of it.
+const terminal_line_limit = 4095
+
 // A person can correct a mistake, but a script's later commands would go on with the wrong text. So
 // unless the input is a terminal, the first failure ends the run.
 fn converse(edit open: Editor) -> u8 {
@@ -132,6 +135,11 @@ fn converse(edit open: Editor) -> u8 {
 
     has_just_ended = line is none
     typed = line else copy "quit".bytes  // Ctrl-D
+    if is_interactive and typed.size >= terminal_line_limit {
+      io.print_error("jot: not carried out, since the terminal may have cut a line this long")
+      continue
+    }
+
     if typed.trim().is_empty() { continue }
 
     match obey(edit open, typed) {

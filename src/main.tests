@@ -115,6 +115,14 @@ test "at a terminal, there's a prompt, and a mistake can be corrected" with scen
   })
 }
 
+test "a piped line may be longer than a terminal's" with scenarios {
+  with_notes(() => {
+    line = "x".repeat(5000)
+    expect jot("change 1,3 {line}\nsave\n").exit_code == 0
+    expect read_file("notes") == "{line}\n"
+  })
+}
+
 test "a missing file is new, but a folder or a missing folder is refused" with scenarios {
   with_notes(() => {
     expect run_command("other") == CommandResult { stdout: "other: new file\n" }
