@@ -30,6 +30,17 @@ pub fn Document.follow_path(edit self) {
 
 // Returns none if the file is missing.
 pub fn Document.read(self) -> List<u8>? {
+  claim before io.Folder.read(_, name, _) { name == @name }
+
+  // A file that can't be read isn't taken for a missing one.
+  claim if succeeds {
+    if result is some(contents) {
+      last io.Folder.read returned found and found == contents
+    } else {
+      io.Folder.read failed io.Error { reason: :missing, .. }
+    }
+  }
+
   @folder.read(@name) catch io.Error { reason: :missing, .. } { return none }
 }
 

@@ -48,6 +48,7 @@ claim never uses recovery.Recorder.publish except [recovery.Recorder.rewrite]
 claim never uses recovery.Recorder.append except [Editor.make]
 claim never uses recovery.Recorder.rewrite except [Editor.run, Editor.close]
 claim never uses Editor.run except [obey]
+claim never uses obey except [converse]
 
 // Each function that's let off here has claims about the files that it changes.
 claim never uses io.Folder.open_to_edit except [Document.locate, Document.follow_path]
@@ -87,7 +88,9 @@ fn obey(edit open: Editor, typed: [u8]) -> commands.Command? {
   claim Editor.run.calls.size <= 1
 
   // Nothing is acknowledged until the command has succeeded.
+  claim never uses Stdout except [io.write_stdout]
   claim before io.write_stdout(shown) { last Editor.run returned reply and shown == reply.bytes }
+  claim if succeeds and result is some(done) { Editor.run(command: done) returned _ }
 
   (command, reply) = {
     parsed = commands.parse(typed)
@@ -115,6 +118,13 @@ const terminal_line_limit = 4095
 // A person can correct a mistake, but a script's later commands would go on with the wrong text. So
 // unless the input is a terminal, the first failure ends the run.
 fn converse(edit open: Editor) -> u8 {
+  // Nothing is carried out but a line that has just been read, or `quit` at the end of the input.
+  claim before obey(_, typed) {
+    last io.Reader.read_line returned line
+      and typed == (line else "quit".bytes)
+      and after obey returned _ { io.Reader.read_line called }
+  }
+
   // A person never leaves without going through `quit`, which warns if the edits can't be kept.
   claim fails
     or Terminal.is_terminal returned false
