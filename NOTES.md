@@ -5,6 +5,14 @@
   only if the file is, byte for byte, the text that the session started from. Nothing is merged.
 - **Does a missing file equal an empty text?** We say no: there's no saved file, so the session is
   kept.
+- **If another folder takes the place of the document's, which is being edited?** We say the one
+  that the path leads to now. The alternative is to stay with the first, wherever it has gone.
+- **Must edits survive both the removal of their recovery file and a lost terminal?** We say no: the
+  file is written again only at the next edit or on leaving, and a hangup or Ctrl-C ends jot at once.
+  It could catch those signals, or watch the file.
+- **Should another user's recovery file be offered?** It is, if it can be read, and nothing says
+  whose it is. So in a shared folder, someone can plant a session, though its changes are shown
+  before it's resumed. The alternative is to name its owner, or to leave it alone.
 
 ## Rules that must always hold
 1. Once the editor has acknowledged my edit, I can get it back, in the order I made it, even after a

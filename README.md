@@ -73,8 +73,9 @@ that no other program changes a file between a check and the next call.
 - A new recovery file has the whole session, and is locked and synced, before it's renamed into
   place. Nothing is added to it until a folder has been synced after that.
 - With unsaved edits, `quit` succeeds only if the recovery file has just been written, or still has
-  its name and has been read back with those edits and no others. That check is also made
-  when the input ends, or the input or the output fails. At a terminal, Ctrl-D is tried as `quit`.
+  its name and has been read back with those edits and no others. That check is also made when the
+  input ends, or the input or the output fails. At a terminal, Ctrl-D is tried as `quit`. A signal
+  ends jot without it.
 
 **Your document changes only when you save.**
 - It's replaced only while a `save` or `overwrite` that you typed is carried out, and only with the
@@ -118,7 +119,7 @@ that no other program changes a file between a check and the next call.
 - That one document's recovery files aren't taken for another's.
 - An unwritable folder, a read-only or unreadable document and another user's recovery file, all for
   real. The last is tried only when the tests run as root.
-- That a line which the terminal has cut is refused, and that editing goes on after a refused Ctrl-D.
+- That a line which the terminal has cut is refused, and that editing goes on if Ctrl-D is refused.
 - Splitting the input into lines, understanding every valid command, and all that's displayed.
 
 That an edit lies within the text is checked on every call.

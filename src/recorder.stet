@@ -254,7 +254,7 @@ pub fn Recorder.repair(edit self, document: Document, work: Session) {
   proved require @belongs_to(document), @keeps_up_with(work)
   claim @belongs_to(document) and @keeps_up_with(work)
 
-  // It succeeds only if the file has just been written, or has been read back as just this session.
+  // It succeeds only if the file has just been written, or has been read back as this very session.
   claim if succeeds and not work.edits.is_empty() {
     not @has_unsynced_name
       and @held is some(held)

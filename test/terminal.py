@@ -100,5 +100,5 @@ def lines_of_any_length():
 signal.alarm(120)
 ctrl_d_keeps_edits()
 ctrl_d_with_the_only_copy()
-lines_of_any_length()
 pasted_paragraph()
+lines_of_any_length()
