@@ -33,8 +33,8 @@
   recovery file in the old one stays there. If the folder is only moved, edits are still recorded in
   it, but to save them you have to quit and open the document by its new path.
 - The edit that was under way at a crash may be recovered too, though it was never acknowledged. So
-  may a refused one, if the disk won't let its record be cut off. `quit` is then refused until the
-  recovery file can be written again.
+  may a refused one, if the disk won't let its record be cut off. If you have unsaved edits, `quit`
+  is then refused until the recovery file can be written again.
 - A recovery file with bytes that can't be read, as a power cut may leave, is offered up to that
   point, and stays until the user discards it, even once it has been resumed and saved. Resuming it
   copies its edits to a new recovery file, and is refused if that can't be written. One whose
