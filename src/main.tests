@@ -8,6 +8,7 @@ import io
 import sim
 import tasks
 import time
+import unix { SignalKind }
 import ./journal
 
 const original = "one\ntwo\nthree\n"
@@ -298,6 +299,18 @@ test "a removed recovery file is written again even if the output has been close
     running.type_text("print\n")
     expect running.wait_for_exit(1m) == 2
     expect recorded_texts() == ["two\nthree\n"]
+  })
+}
+
+test "a removed recovery file is written again at a hangup, Ctrl-C or kill" with scenarios {
+  with_notes(() => {
+    running = start_jot(["delete 1"])
+    running.type_text("append never entered")
+    remove_file(side_files()[0])
+    signal = each(SignalKind.hup, SignalKind.int, SignalKind.term)
+    running.signal(signal)
+    expect running.wait_for_exit(5s) == Int(signal.exit_code())
+    expect recorded_texts() == ["two\nthree\n"] and read_file("notes") == original
   })
 }
 
