@@ -733,7 +733,8 @@ fn Meddling.happen_to(self, name: Str) {
 type Syncs = Int where 0 <= it <= 3
 type Event = typing | typing_as_disk_fails(after: Syncs) | meddling(Meddling)
 type Events = List<Event> where it.size <= 8
-type Leaving = quit | end_of_input
+type Stop = SignalKind where it is :hup | :int | :term | :quit | :xcpu
+type Leaving = quit | end_of_input | signal(Stop)
 
 // Whether the next run would offer a session with this text.
 fn can_be_recovered(text: Str) -> Bool {
@@ -773,10 +774,40 @@ test "whatever has happened, each edit and leaving make the whole text recoverab
     match leaving {
       :quit => running.type_text("quit\r")
       :end_of_input => running.close_input()
+      :signal(kind) => running.signal(kind)
     }
 
-    expect running.wait_for_exit(1m) == 0
+    expect running.wait_for_exit(1m)
+      == if leaving is :signal(kind) { Int(kind.exit_code()) } else { 0 }
     expect can_be_recovered(text) and read_file("notes") == original
+  })
+}
+
+test "a signal at any point in the work leaves every acknowledged edit recoverable" with scenarios {
+  with_notes(() => {
+    running = start_command("notes")
+    running.type_text("append a\n")
+    expect becomes_true(1m, () => running.stdout().contains("inserted"))
+    remove_file(side_files()[0])
+
+    (command, operation) = (each("append b", "sessions", "save", "quit"), each(1..=70))
+    (exit_code, was_signaled) = sim.pause_at_file_operation(
+      operation,
+      1s,
+      () => {
+        running.type_text("{command}\n")
+        running.close_input()
+        running.wait_for_exit(1m)
+      },
+      _ => running.signal(:term),
+    )
+
+    if operation == 70 { expect was_signaled is none }  // So no operation was left out.
+    expect exit_code == if was_signaled is none { 0 } else { 143 }
+    expect running.stderr() == ""
+    power_loss()
+    expect read_file("notes") == original or command == "save"
+    expect_recovery_of(running.stdout().count("inserted line"))
   })
 }
 
