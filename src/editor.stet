@@ -11,6 +11,11 @@ import ./session { Edit, Session }
 // A command that can't be carried out as things stand.
 pub data Refusal { message: Text }
 
+// The recovery file has gone and can't be written again, so this editor has the only copy.
+pub data NotKept { cause: io.Error }
+
+pub fn NotKept.message(self) -> Text { "your unsaved edits can't be kept: {@cause.unquoted()}" }
+
 pub type Editor {
   document: Document,
   session: Session,
@@ -153,7 +158,10 @@ pub fn Editor.run(edit self, command: Command) -> Text {
     :resume(number) => @resume(number)
     :discard(number) => @discard(number)
     :help => commands.help()
-    :quit => @prepare_to_quit()
+    :quit => {
+      @keep_edits()
+      ""
+    }
   }
 }
 
@@ -291,13 +299,8 @@ fn Editor.discard(edit self, number: Int) -> Text {
   "discarded session {number}\n"
 }
 
-// If the recovery file has gone and can't be written again, this editor has the only copy.
-fn Editor.prepare_to_quit(edit self) -> Text {
-  @recorder.repair(@document, @session) catch e {
-    fail Refusal { message: "your unsaved edits can't be kept: {e.unquoted()}" }
-  }
-
-  ""
+fn Editor.keep_edits(edit self) {
+  @recorder.repair(@document, @session) catch cause { fail NotKept { cause } }
 }
 
 // Ends the session. Quitting never loses typing: what wasn't saved is offered the next time.
@@ -307,6 +310,6 @@ pub fn Editor.close(edit self) -> Text {
   claim before Recorder.finish(_, _) { Recorder.repair(work: old @session) returned _ }
 
   @document.follow_path()
-  @recorder.repair(@document, @session)
+  @keep_edits()
   if @recorder.finish(@document) { "your unsaved edits are kept for next time\n" } else { "" }
 }

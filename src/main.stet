@@ -4,12 +4,16 @@
 import cli
 import file_changes
 import io
+import sockets { Signals }
 import system
+import tasks
 import unix { Terminal }
 import ./commands
 import ./document { Document }
-import ./editor { Editor, Refusal }
+import ./editor { Editor, NotKept, Refusal }
+import ./output { Errors }
 import ./recovery
+import ./stopping
 
 // The document is written only while a save or an overwrite that the user typed is carried out.
 claim before Document.replace(_, _, _) inside obey {
@@ -80,7 +84,7 @@ data Options { file: cli.File }
 Options is cli.Cli { file as "FILE" }
 
 // Carries out one line of input. Returns none if that failed, once it has said why.
-fn obey(edit open: Editor, typed: [u8]) -> commands.Command? {
+fn obey(edit open: Editor, typed: [u8], errors: Errors) -> commands.Command? {
   claim before Editor.run(_, command) {
     last commands.parse(typed) returned parsed and parsed == command
   }
@@ -88,27 +92,30 @@ fn obey(edit open: Editor, typed: [u8]) -> commands.Command? {
   claim Editor.run.calls.size <= 1
 
   // Nothing is acknowledged until the command has succeeded.
-  claim never uses Stdout except [io.write_stdout]
-  claim before io.write_stdout(shown) { last Editor.run returned reply and shown == reply.bytes }
+  claim never uses Stdout except [output.show]
+  claim before output.show(shown) { last Editor.run returned reply and shown == reply.bytes }
   claim if succeeds and result is some(done) { Editor.run(command: done) returned _ }
 
   (command, reply) = {
     parsed = commands.parse(typed)
     (parsed, open.run(parsed))
   } catch failure {
+    stopping.check()  // A command that a signal has cut short isn't reported.
+
     message = match failure {
       commands.Mistake(:unknown_command) => "unknown command: type help for a list"
       commands.Mistake(:bad_operands(usage)) => "usage: {usage}"
       Refusal(refusal) => refusal.message
+      NotKept(lost) => lost.message()
       recovery.Taken(_) => "that session has been taken up elsewhere: type sessions for a new list"
       io.Error(e) => e.unquoted()
     }
 
-    io.print_error("jot: {message}")
+    errors.report(message)
     return none
   }
 
-  io.write_stdout(reply)
+  output.show(reply)
   command
 }
 
@@ -119,24 +126,33 @@ const terminal_line_limit = 4095
 // unless the input is a terminal, the first failure ends the run.
 fn converse(edit open: Editor) -> u8 {
   // Nothing is carried out but a line that has just been read, or `quit` at the end of the input.
-  claim before obey(_, typed) {
+  claim before obey(_, typed, _) {
     last io.Reader.read_line returned line
       and typed == (line else "quit".bytes)
       and after obey returned _ { io.Reader.read_line called }
   }
 
+  // A line isn't carried out if a signal had come by the time it was read.
+  claim before obey(_, _, _) {
+    after io.Reader.read_line returned _ { stopping.check returned _ }
+  }
+
   // A person never leaves without going through `quit`, which warns if the edits can't be kept.
   claim fails
     or Terminal.is_terminal returned false
-    or (last obey(_, typed) returned done and (done is some(:quit) or typed == "quit".bytes))
+    or (last obey(_, typed, _) returned done and (done is some(:quit) or typed == "quit".bytes))
 
-  is_interactive = Terminal.is_terminal(:input)
+  (is_interactive, errors) = (Terminal.is_terminal(:input), Errors.open())
   var input = io.stdin(), has_just_ended = false
   loop {
-    if is_interactive { io.write_stdout("> ") }
+    if is_interactive { output.show("> ") }
     line = input.read_line()
+
+    // After a signal, lines may still be buffered, or the input may end in the middle of one.
+    stopping.check()
+
     if line is none {
-      if is_interactive { io.write_stdout("\n") }
+      if is_interactive { output.show("\n") }
 
       // A terminal that has gone would end its input for ever.
       if not is_interactive or has_just_ended { return 0 }
@@ -146,13 +162,13 @@ fn converse(edit open: Editor) -> u8 {
     has_just_ended = line is none
     typed = line else copy "quit".bytes  // Ctrl-D
     if is_interactive and typed.size >= terminal_line_limit {
-      io.print_error("jot: not carried out, since the terminal may have cut a line this long")
+      errors.report("not carried out, since the terminal may have cut a line this long")
       continue
     }
 
     if typed.trim().is_empty() { continue }
 
-    match obey(edit open, typed) {
+    match obey(edit open, typed, errors) {
       some(:quit) => return 0
       none if not is_interactive => return 1
       else => {}
@@ -160,27 +176,53 @@ fn converse(edit open: Editor) -> u8 {
   }
 }
 
+// Closes the editor, whether or not a signal has come or is still to come.
+fn close(edit open: Editor) -> Text {
+  if not tasks.is_canceled() { return as_cleanup(() => open.close()) }
+
+  // A second Ctrl-C would end jot on the spot.
+  sockets.ignore_signals([:int], () => as_cleanup(() => open.close()))
+}
+
 fn edit_file(path: Path) -> u8 {
   // However the conversation ends, the editor gets to check that its edits are kept.
   claim after Editor.run returned _ { Editor.close called }
 
   var open = Editor.open(path)
-  io.write_stdout(open.greet())
+  had_terminal = Terminal.is_terminal(:input)
+  output.show(open.greet())
   exit_code = converse(edit open) catch e {
-    _ = open.close()
+    // A terminal that closes can fail a read before its hangup comes. This call delivers that now.
+    if had_terminal and not tasks.is_canceled() { _ = Terminal.set_input_mode(:normal) }
+    _ = close(edit open)
     fail e
   }
 
-  io.write_stdout(open.close())
+  output.show(close(edit open))
   exit_code
 }
+
+// jot has to be gone within five seconds of a signal, and the runtime needs a moment to end it.
+const grace = 4s
 
 fn main() -> u8 {
   // So every claim that speaks of a document speaks of the same one.
   claim Document.locate.calls.size <= 1
 
   options = cli.read<Options>("jot") catch e { return cli.report(e) }
-  edit_file(options.file.path()) catch e {
-    io.report(2, "jot: {system.unquoted_line(e.unquoted())}")
-  }
+  (exit_code, received) = sockets.until_signal([:hup, :int, :term, :quit, :xcpu], grace, () => {
+    edit_file(options.file.path()) catch failure {
+      message = match failure {
+        io.Error(io.Error { reason: :canceled, .. }) => return 2
+        NotKept(lost) if tasks.is_canceled() => lost.message()
+        NotKept(lost) => lost.cause.unquoted()
+        io.Error(e) => e.unquoted()
+      }
+
+      io.report(2, "jot: {system.unquoted_line(message)}")
+    }
+  })
+
+  if received is some(signal) { Signals.exit_with_signal(signal) }
+  exit_code
 }

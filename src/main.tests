@@ -34,10 +34,10 @@ fn start_jot(typed: [Str]) -> HostProcess {
   running
 }
 
-// Types these commands, and then loses the terminal.
+// Types these commands, and then kills the editor outright.
 fn abandon(typed: [Str]) {
   running = start_jot(typed)
-  running.signal(:hup)
+  running.signal(:kill)
   expect running.wait_for_exit(1m) is not none
 }
 
@@ -368,7 +368,12 @@ test "an edit that was refused can't undo one that was acknowledged" with scenar
     type_line(running, "delete 4")
     expect running.stderr().contains("not edited")
 
-    if each(true, false) { running.signal(:hup) } else { running.type_text("quit\r") }
+    if each(true, false) {
+      running.signal(each(SignalKind.hup, SignalKind.kill))
+    } else {
+      running.type_text("quit\r")
+    }
+
     expect running.wait_for_exit(1m) is not none
     set_disk_fault(:ok)
     expect offered().starts_with("session 1, from TODAY, 1 edit: safe to resume\n")
