@@ -1,7 +1,9 @@
 // Lays out text for the user.
+import cores
 import diff
 import ./lines
 import ./session { Session }
+import ./stopping
 
 // Escapes whatever a terminal would act on or couldn't show, apart from tabs.
 pub fn visible(text: [u8]) -> Text {
@@ -38,7 +40,7 @@ pub fn listing(text: [u8], first: Int) -> Text {
 // Shows each line that only one of the texts has, with its number there. A line's ending is shown
 // unless it's a plain LF, since that may be all that differs. If the texts are excerpts,
 // `lines_above` says how many lines come before them.
-pub fn differences(before: [u8], after: [u8], lines_above: Size = 0) -> Text {
+fn differing_lines(before: [u8], after: [u8], lines_above: Size) -> Text {
   var shown = ""
   for row in diff.lines(before, after, 0) {
     number = match row.kind {
@@ -55,8 +57,17 @@ pub fn differences(before: [u8], after: [u8], lines_above: Size = 0) -> Text {
   shown
 }
 
-// Shows the lines that each edit deleted and inserted, as they were numbered at the time.
+// This and `history` can take seconds, so they're worked out where a signal can stop them.
+pub fn differences(before: [u8], after: [u8]) -> Text {
+  cores.compute(() => differing_lines(before, after, 0)) else fail stopping.error()
+}
+
 pub fn history(work: Session) -> Text {
+  cores.compute(() => each_edit(work)) else fail stopping.error()
+}
+
+// Shows the lines that each edit deleted and inserted, as they were numbered at the time.
+fn each_edit(work: Session) -> Text {
   if work.edits.is_empty() { return "no edits\n" }
 
   var shown = "", then = Session.new(work.began, work.start)
@@ -65,7 +76,7 @@ pub fn history(work: Session) -> Text {
     from = then.text[..change.at].find_last('\n').map(at => at + 1) else 0
     before = then.text[from..change.at + change.deleted]
     after = concat([then.text[from..change.at], change.inserted])
-    shown.add("edit {index + 1}:\n{differences(before, after, lines.count(then.text[..from]))}")
+    shown.add("edit {index + 1}:\n{differing_lines(before, after, lines.count(then.text[..from]))}")
     then.apply(change)
   }
 

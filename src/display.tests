@@ -1,3 +1,5 @@
+import tasks
+
 test "a listing numbers its lines, and hides their endings" {
   expect listing("a\r\n\nb", 9) == "   9  a\n  10  \n  11  b\n"
   expect listing("", 1) == ""
@@ -18,4 +20,10 @@ test "differences are numbered by the text that has them" {
 
 test "a difference in line endings can be seen" {
   expect differences("a\r\n", "a") == "  -   1  a\\x0d\n  +   1  a (no line ending)\n"
+}
+
+test "work that may take long gives up once it's canceled" {
+  stopped = stopping.error()
+  expect tasks.limit_waits(0s, () => differences("a\n", "b\n")) fails stopped
+  expect tasks.limit_waits(0s, () => history(Session.new(Clock.now(), none))) fails stopped
 }

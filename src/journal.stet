@@ -11,6 +11,7 @@ part journal_proofs
 import bytes { Bytes }
 import crc
 import ./session { Edit, Session }
+import ./stopping
 
 const signature = "jot recovery file 1\n"
 const head_size = 12
@@ -115,15 +116,22 @@ fn Reader.next_payload(edit self) -> List<u8> {
 pub fn replay(contents: [u8]) -> Replay? {
   // Every edit that was recorded comes back in order, whatever follows it in the file.
   claim every made: Session {
-    if has_session(contents, made) { result is some(found) and found.session.includes(made) }
+    if succeeds and has_session(contents, made) {
+      result is some(found) and found.session.includes(made)
+    }
   }
 
   // If nothing follows, nothing else comes back.
   claim every made: Session {
     every checksum: u32 {
-      if is_journal(contents, made, checksum) { result == Replay { session: made, ending: :whole } }
+      if succeeds and is_journal(contents, made, checksum) {
+        result == Replay { session: made, ending: :whole }
+      }
     }
   }
+
+  // Only a signal stops it. Many edits of a large text can take seconds.
+  claim succeeds == (stopping.check never failed)
 
   prove every made: Session {
     if has_session(contents, made) { end_of(contents, beginning_of(made), []) is not none }
@@ -145,6 +153,7 @@ pub fn replay(contents: [u8]) -> Replay? {
       if has_session(contents, made) { is_on_course(contents, made, work, mark) }
     }
 
+    stopping.check()
     proof record_in_rest(contents, mark)
     payload = reader.next_payload() catch ending { return Replay { session: work, ending } }
     if bytes.try_decode<Edit>(payload) is some(change) and change.fits(work.text.size) {

@@ -11,7 +11,7 @@ fn time_of(moment: Moment) -> Text {
 
 // `file` is what the document holds now. The sessions are numbered from 1.
 pub fn describe_all(found: Survey, file: [u8]?) -> Text {
-  claim describe.calls.size == found.abandoned.size
+  claim if succeeds { describe.calls.size == found.abandoned.size }
   claim every describe(number, replay, compared) returned _ {
     found.abandoned.get(number - 1) is some(offer) and offer.replay == replay and compared == file
   }
@@ -35,7 +35,7 @@ pub fn describe_all(found: Survey, file: [u8]?) -> Text {
 }
 
 fn describe(number: Int, replay: Replay, file: [u8]?) -> Text {
-  claim result.starts_with("session {number}, ")
+  claim if succeeds { result.starts_with("session {number}, ") }
 
   work = replay.session
   verdict = work.verdict(file)

@@ -4,7 +4,7 @@ import io
 import tasks
 
 // Work that's stopped fails as a canceled file call does.
-pub fn error() -> io.Error { io.Error { path: "", reason: :canceled } }
+pub fn error() -> io.Error { io.Error { path: "the command", reason: :canceled } }
 
 // Fails if a signal has come.
 pub fn check() {
