@@ -72,16 +72,28 @@ pub fn count(text: [u8]) -> Size {
   text.count(byte => byte == '\n') + if has_unfinished_line(text) { 1 } else { 0 }
 }
 
+const block_size = 4096
+
 fn offset_past(text: [u8], n: Int) -> Size {
   require n >= 0
   claim is_past_lines(text, n, result)
 
   if n == 0 { return 0 }
-  var seen = 0
-  for at, byte in text {
+  var from = 0, seen = 0
+
+  // Counting is far quicker than searching, so skip the blocks that end too soon.
+  while from + block_size <= text.size {
+    invariant 0 <= from <= text.size and seen == line_feeds(text[..from]) and seen < n
+
+    in_block = text[from..from + block_size].count(byte => byte == '\n')
+    if seen + in_block >= n { break }
+    (from, seen) = (from + block_size, seen + in_block)
+  }
+
+  for at in from..text.size {
     invariant seen == line_feeds(text[..at]) and seen < n
 
-    if byte == '\n' {
+    if text[at] == '\n' {
       seen += 1
       if seen == n { return at + 1 }
     }
