@@ -4,6 +4,7 @@
 import cli
 import file_changes
 import io
+import net { Net }
 import sockets { Signals }
 import system
 import tasks
@@ -11,7 +12,7 @@ import unix { Terminal }
 import ./commands
 import ./document { Document }
 import ./editor { Editor, NotKept, Refusal }
-import ./output { Errors }
+import ./output { Output }
 import ./recovery
 import ./stopping
 
@@ -84,7 +85,7 @@ data Options { file: cli.File }
 Options is cli.Cli { file as "FILE" }
 
 // Carries out one line of input. Returns none if that failed, once it has said why.
-fn obey(edit open: Editor, typed: [u8], errors: Errors) -> commands.Command? {
+fn obey(edit open: Editor, typed: [u8], out: Output) -> commands.Command? {
   claim before Editor.run(_, command) {
     last commands.parse(typed) returned parsed and parsed == command
   }
@@ -92,8 +93,9 @@ fn obey(edit open: Editor, typed: [u8], errors: Errors) -> commands.Command? {
   claim Editor.run.calls.size <= 1
 
   // Nothing is acknowledged until the command has succeeded.
-  claim never uses Stdout except [output.show]
-  claim before output.show(shown) { last Editor.run returned reply and shown == reply.bytes }
+  claim never uses Stdout except [Output.show]
+  claim never uses Net except [Output.show, Output.report]
+  claim before Output.show(_, shown) { last Editor.run returned reply and shown == reply.bytes }
   claim if succeeds and result is some(done) { Editor.run(command: done) returned _ }
 
   (command, reply) = {
@@ -111,11 +113,11 @@ fn obey(edit open: Editor, typed: [u8], errors: Errors) -> commands.Command? {
       io.Error(e) => e.unquoted()
     }
 
-    errors.report(message)
+    out.report(message)
     return none
   }
 
-  output.show(reply)
+  out.show(reply)
   command
 }
 
@@ -124,7 +126,7 @@ const terminal_line_limit = 4095
 
 // A person can correct a mistake, but a script's later commands would go on with the wrong text. So
 // unless the input is a terminal, the first failure ends the run.
-fn converse(edit open: Editor) -> u8 {
+fn converse(edit open: Editor, out: Output) -> u8 {
   // Nothing is carried out but a line that has just been read, or `quit` at the end of the input.
   claim before obey(_, typed, _) {
     last io.Reader.read_line returned line
@@ -142,17 +144,17 @@ fn converse(edit open: Editor) -> u8 {
     or Terminal.is_terminal returned false
     or (last obey(_, typed, _) returned done and (done is some(:quit) or typed == "quit".bytes))
 
-  (is_interactive, errors) = (Terminal.is_terminal(:input), Errors.open())
+  is_interactive = Terminal.is_terminal(:input)
   var input = io.stdin(), has_just_ended = false
   loop {
-    if is_interactive { output.show("> ") }
+    if is_interactive { out.show("> ") }
     line = input.read_line()
 
     // After a signal, lines may still be buffered, or the input may end in the middle of one.
     stopping.check()
 
     if line is none {
-      if is_interactive { output.show("\n") }
+      if is_interactive { out.show("\n") }
 
       // A terminal that has gone would end its input for ever.
       if not is_interactive or has_just_ended { return 0 }
@@ -162,13 +164,13 @@ fn converse(edit open: Editor) -> u8 {
     has_just_ended = line is none
     typed = line else copy "quit".bytes  // Ctrl-D
     if is_interactive and typed.size >= terminal_line_limit {
-      errors.report("not carried out, since the terminal may have cut a line this long")
+      out.report("not carried out, since the terminal may have cut a line this long")
       continue
     }
 
     if typed.trim().is_empty() { continue }
 
-    match obey(edit open, typed, errors) {
+    match obey(edit open, typed, out) {
       some(:quit) => return 0
       none if not is_interactive => return 1
       else => {}
@@ -189,16 +191,16 @@ fn edit_file(path: Path) -> u8 {
   claim after Editor.run returned _ { Editor.close called }
 
   var open = Editor.open(path)
-  had_terminal = Terminal.is_terminal(:input)
-  output.show(open.greet())
-  exit_code = converse(edit open) catch e {
+  (had_terminal, out) = (Terminal.is_terminal(:input), Output.open())
+  out.show(open.greet())
+  exit_code = converse(edit open, out) catch e {
     // A terminal that closes can fail a read before its hangup comes. This call delivers that now.
     if had_terminal and not tasks.is_canceled() { _ = Terminal.set_input_mode(:normal) }
     _ = close(edit open)
     fail e
   }
 
-  output.show(close(edit open))
+  out.show(close(edit open))
   exit_code
 }
 

@@ -17,6 +17,9 @@ ORIGINAL = b"milk\neggs\n"
 CTRL_S = b"\x13"
 SIGNALS = [SIGHUP, SIGINT, SIGTERM]
 
+# Without its capabilities, root is held to modes like anyone else.
+UNPRIVILEGED = ["setpriv", "--bounding-set=-all", "--inh-caps=-all"] if os.geteuid() == 0 else []
+
 
 def read_until(descriptor, expected):
     shown = b""
@@ -30,13 +33,18 @@ def read_until(descriptor, expected):
 class Editor:
     """An editor that has acknowledged `append bread`, and has the only copy of that edit."""
 
-    def __init__(self, has_terminal, ignored=None):
+    def __init__(self, has_terminal, ignored=None, after_su=False):
         self.document = Path(tempfile.mkdtemp(dir="."), "list")
         self.document.write_bytes(ORIGINAL)
         if has_terminal:
             self.input, stdin = self.output, stdout = pty.openpty()
         else:
             (stdin, self.input), (self.output, stdout) = os.pipe(), os.pipe()
+
+        command = [PROGRAM, self.document]
+        if after_su:
+            os.fchmod(stdout, 0)
+            command = UNPRIVILEGED + command
 
         def prepare():
             for number in SIGNALS:
@@ -45,7 +53,7 @@ class Editor:
                 os.login_tty(0)
 
         self.process = subprocess.Popen(
-            [PROGRAM, self.document], stdin=stdin, stdout=stdout, stderr=stdout, preexec_fn=prepare
+            command, stdin=stdin, stdout=stdout, stderr=stdout, preexec_fn=prepare
         )
         for descriptor in {stdin, stdout}:
             os.close(descriptor)
@@ -104,8 +112,11 @@ def stall_an_error(editor):
     editor.type(CTRL_S + b"mistake\n")
 
 
-def while_waiting(number, has_terminal, start_waiting):
-    editor = Editor(has_terminal)
+def stall_errors(editor):
+    editor.type(b"x\n" * 1500)
+
+
+def while_waiting(number, editor, start_waiting):
     start_waiting(editor)
     time.sleep(0.3)
     editor.process.send_signal(number)
@@ -188,8 +199,8 @@ for number in SIGNALS:
     half_typed_line(number)
     for has_terminal in [False, True]:
         for start_waiting in [type_half_a_line, stall_output, stall_one_long_reply]:
-            while_waiting(number, has_terminal, start_waiting)
-    while_waiting(number, True, stall_an_error)
+            while_waiting(number, Editor(has_terminal), start_waiting)
+    while_waiting(number, Editor(has_terminal=True), stall_an_error)
     for typed in [b"save\n", b"append ja"]:
         input_arrives_with_the_signal(number, typed)
 for _ in range(20):
@@ -198,3 +209,8 @@ during_long_work()
 edits_cannot_be_kept(is_stalled=False)
 edits_cannot_be_kept(is_stalled=True)
 under_nohup()
+
+# After su, the terminal is still the first user's, and can't be opened by its name.
+if not UNPRIVILEGED or shutil.which("setpriv"):
+    for start_waiting in [stall_output, stall_one_long_reply, stall_an_error, stall_errors]:
+        while_waiting(SIGTERM, Editor(has_terminal=True, after_su=True), start_waiting)
