@@ -633,6 +633,29 @@ test "a resumed session outlasts the discarding of its damaged file" with scenar
   })
 }
 
+// Leaves a session that belongs to user 65534, and returns its recovery file's name.
+fn abandon_as_nobody(typed: [Str]) -> Text {
+  abandon(typed)
+  name = side_files()[0]
+  main_host().run_function(() => file_details.chown("./{name}", 65534, 65534))
+  name
+}
+
+test "another user's session is offered with their name, and resuming copies it" with scenarios {
+  with_notes(() => {
+    write_file("/etc/passwd", "root:x:0:0::/root:/bin/sh\nnobody:x:65534:65534::/:/bin/false\n")
+    theirs = abandon_as_nobody(["append four"])
+    before = read_file_bytes(theirs)
+    shown = offered()
+
+    expect jot("resume 1\nappend five\nquit\n").exit_code == 0
+    expect read_file_bytes(theirs) == before
+    expect shown.starts_with("session 1, from TODAY, 1 edit, by user nobody: safe to resume\n")
+    expect offered().contains(", from TODAY, 1 edit, by user nobody: safe to resume\n")
+    expect offered().contains(", from TODAY, 2 edits: safe to resume\n")
+  })
+}
+
 test "history shows the edits in the order they were made" with scenarios {
   with_notes(() => {
     write_file("notes", "one\ntwo\nthree")

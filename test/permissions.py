@@ -1,6 +1,7 @@
 #!/usr/bin/env python3
 """Runs the built editor, $PROGRAM, where the kernel really refuses it."""
 import os
+import pwd
 import shutil
 import subprocess
 import sys
@@ -26,9 +27,9 @@ def are_modes_enforced():
     return subprocess.run(UNPRIVILEGED + ["sh", "-c", "! cat probe 2> /dev/null"]).returncode == 0
 
 
-def jot(notes, commands=""):
+def jot(notes, commands="", launcher=UNPRIVILEGED):
     ran = subprocess.run(
-        UNPRIVILEGED + [PROGRAM, notes], input=commands, capture_output=True, text=True, timeout=60
+        launcher + [PROGRAM, notes], input=commands, capture_output=True, text=True, timeout=60
     )
     return ran.returncode, ran.stdout, ran.stderr
 
@@ -127,6 +128,49 @@ def another_users_recovery_file():
     assert side_files(notes) == before
 
 
+def state_of(path):
+    stat = path.stat()
+    return path.read_bytes(), stat.st_ino, stat.st_uid, stat.st_gid, stat.st_mode
+
+
+def root_resumes_another_users_session():
+    notes = new_notes("root")
+    theirs = abandon(notes)
+    for path in [notes, theirs]:
+        os.chown(path, OTHER_USER, OTHER_USER)
+    before = state_of(theirs)
+
+    code, out, _ = jot(notes, "resume 1\nappend three\nquit\n", launcher=[])
+    assert code == 0 and state_of(theirs) == before
+    heading = f"1 edit, by user {pwd.getpwuid(OTHER_USER).pw_name}: safe to resume\n"
+    assert heading in out, out
+    [mine] = side_files(notes).keys() - {theirs}
+    assert (mine.stat().st_uid, mine.stat().st_mode & 0o777) == (0, 0o600)
+    _, out, _ = jot(notes, launcher=[])
+    assert heading in out and " UTC, 2 edits: safe to resume\n" in out, out
+
+    # They would lose their way to the session if a save took the document from them.
+    assert jot(notes, "resume 1\nsave\n", launcher=[])[0] == 0
+    assert notes.stat().st_uid == OTHER_USER and state_of(theirs) == before
+
+
+def readable_session_in_sticky_folder():
+    notes = new_notes("sticky")
+    theirs = abandon(notes)
+    nameless = min(set(range(2001, 60000)) - {user.pw_uid for user in pwd.getpwall()})
+    theirs.chmod(0o644)
+    os.chown(theirs, nameless, nameless)
+    os.chown(notes.parent, OTHER_USER, OTHER_USER)
+    notes.parent.chmod(0o1777)
+    before = state_of(theirs)
+
+    code, out, err = jot(notes, "resume 1\nappend three\nsave\n")
+    assert (code, err) == (0, ""), (code, err)
+    assert f"1 edit, by user {nameless}: safe to resume\n" in out, out
+    assert notes.read_text() == "one\ntwo\nthree\n"
+    assert list(side_files(notes)) == [theirs] and state_of(theirs) == before
+
+
 if not are_modes_enforced():
     skip("file modes aren't enforced here")
 
@@ -137,3 +181,5 @@ unreadable_document()
 if not IS_ROOT:
     skip("the rest passed, but only root can make another user's file")
 another_users_recovery_file()
+root_resumes_another_users_session()
+readable_session_in_sticky_folder()
