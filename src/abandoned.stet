@@ -129,12 +129,26 @@ pub fn Abandoned.discard(self, document: Document) {
   document.folder.remove(held.name)
 }
 
+// Whether the latest look found that this file belongs to the user that jot runs as.
+spec fn Abandoned.is_seen_as_mine(self) -> Bool {
+  last file_details.metadata_of<io.File>(file) returned details
+    and last Process.user returned user
+    and details.user == user
+    and any io.Folder.open(_, name) returned opened { name == @name and opened.name == file.name }
+}
+
 // Returns a recorder that carries the session on. It has no checksum, so it copies the file before
 // it adds to it: the run that was cut off may have left bytes that never reached the disk.
 pub fn Abandoned.resume(self, document: Document) -> Recorder {
   claim if succeeds { @is_taken_over() or Recorder.repair called }
   claim before Recorder.repair(_, _, _) { @is_taken_over() }
   claim io.Folder.rename never called
+
+  // A recorder replaces and removes the file that it holds, so that's never another user's.
+  claim if succeeds and result.held is some(held) {
+    @is_seen_as_mine() or io.Folder.rename_new(to: held.name) returned _
+  }
+
   claim if succeeds and @replay.ending is not :damaged {
     result.held is some(held) and held.name == @name
   }

@@ -10,6 +10,7 @@ import tasks
 import time
 import unix { SignalKind }
 import ./journal
+import ./session
 
 const original = "one\ntwo\nthree\n"
 
@@ -656,6 +657,67 @@ test "another user's session is offered with their name, and resuming copies it"
   })
 }
 
+test "another user's session isn't resumed unless it can be copied" with scenarios {
+  with_notes(() => {
+    theirs = abandon_as_nobody(["append four"])
+    if each(true, false) {
+      // A crash in the first edit leaves just a starting text.
+      write_file(theirs, journal.encode(session.Session.new(Clock.now(), none)).bytes)
+    }
+
+    running = start_jot([])
+    set_disk_fault(:full)
+    for command in ["resume 1", "history"] { type_line(running, command) }
+    expect running.stderr().contains("the disk is full") and running.stdout().contains("no edits")
+    expect not running.stdout().contains("resumed") and side_files() == [theirs]
+
+    set_disk_fault(:ok)
+    type_line(running, "resume 1")
+    power_loss()
+    [first, second] = side_files() else panic("there's no copy")
+    expect read_file_bytes(first) == read_file_bytes(second)
+  })
+}
+
+table Step  | command: Str {
+  append    | "append x"
+  delete    | "delete 4"
+  save      | "save"
+  overwrite | "overwrite"
+  revert    | "revert"
+  resume    | "resume 1"
+}
+
+type Steps = List<Step> where it.size <= 6
+
+// What its owner would find of a recovery file. This fails if an editor has it locked.
+fn state_of(name: Str) -> (List<u8>, Int, Int, Int) {
+  main_host().run_function(() => {
+    file = io.open("./{name}")
+    file.lock(wait: 0s, shared: true)
+    details = file_details.metadata_of(file)
+    (file.read_all(), details.inode, details.user, details.mode)
+  })
+}
+
+test "whatever follows resuming another user's session, it stays as it was" (
+  steps: Steps,
+  leaving: Leaving,
+) with scenarios {
+  with_notes(() => {
+    theirs = abandon_as_nobody(["append four"])
+    before = state_of(theirs)
+    running = start_jot(["resume 1"])
+    for step in steps {
+      type_line(running, step.command)
+      expect state_of(theirs) == before
+    }
+
+    leaving.end(running)
+    expect state_of(theirs) == before
+  })
+}
+
 test "history shows the edits in the order they were made" with scenarios {
   with_notes(() => {
     write_file("notes", "one\ntwo\nthree")
@@ -764,6 +826,16 @@ type Events = List<Event> where it.size <= 8
 type Stop = SignalKind where it is :hup | :int | :term | :quit | :xcpu
 type Leaving = quit | end_of_input | signal(Stop)
 
+fn Leaving.end(self, running: HostProcess) {
+  match self {
+    :quit => running.type_text("quit\r")
+    :end_of_input => running.close_input()
+    :signal(kind) => running.signal(kind)
+  }
+
+  expect running.wait_for_exit(1m) == if self is :signal(kind) { Int(kind.exit_code()) } else { 0 }
+}
+
 // Whether the next run would offer a session with this text.
 fn can_be_recovered(text: Str) -> Bool {
   side_files().any(name => {
@@ -799,14 +871,7 @@ test "whatever has happened, each edit and leaving make the whole text recoverab
       }
     }
 
-    match leaving {
-      :quit => running.type_text("quit\r")
-      :end_of_input => running.close_input()
-      :signal(kind) => running.signal(kind)
-    }
-
-    expect running.wait_for_exit(1m)
-      == if leaving is :signal(kind) { Int(kind.exit_code()) } else { 0 }
+    leaving.end(running)
     expect can_be_recovered(text) and read_file("notes") == original
   })
 }

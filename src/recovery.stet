@@ -2,8 +2,10 @@
 // lets go of that however the editor ends, so a file that can be locked has been abandoned.
 part recorder, abandoned
 
+import file_details
 import io
 import system { Disk }
+import unix { Process }
 import ./document { Document }
 import ./journal
 import ./names
