@@ -2,7 +2,12 @@
 part of recovery
 
 // A session that no editor had open when it was found. `stat` is its file's at that time.
-pub type Abandoned { name: Text, stat: io.Stat, pub readonly replay: journal.Replay }
+pub type Abandoned {
+  name: Text,
+  stat: io.Stat,
+  pub readonly other_owner: Int?,
+  pub readonly replay: journal.Replay,
+}
 
 pub spec fn Abandoned.belongs_to(self, document: Document) -> Bool {
   names.kind_of(document.name, @name) == :recovery
@@ -87,7 +92,8 @@ fn Survey.examine_session(edit self, document: Document, held: Held) {
     :discarded(began) => @discarded.push(began)
     :kept(replay, problem) => {
       if problem is some(e) { @problems.push(e.unquoted()) }
-      @abandoned.push(Abandoned { name: held.name, stat: held.file.stat(), replay })
+      (stat, other_owner) = (held.file.stat(), held.other_owner())
+      @abandoned.push(Abandoned { name: held.name, stat, other_owner, replay })
     }
   }
 }
@@ -137,11 +143,16 @@ spec fn Abandoned.is_seen_as_mine(self) -> Bool {
     and any io.Folder.open(_, name) returned opened { name == @name and opened.name == file.name }
 }
 
-// Returns a recorder that carries the session on. It has no checksum, so it copies the file before
-// it adds to it: the run that was cut off may have left bytes that never reached the disk.
+// Returns a recorder that carries the session on. If that holds the same file, it has no checksum,
+// so it copies the file before it adds to it: the run that was cut off may have left bytes that
+// never reached the disk.
 pub fn Abandoned.resume(self, document: Document) -> Recorder {
-  claim if succeeds { @is_taken_over() or Recorder.repair called }
+  claim if succeeds {
+    @is_taken_over() or Recorder.repair called or Recorder.rewrite called
+  }
+
   claim before Recorder.repair(_, _, _) { @is_taken_over() }
+  claim before Recorder.rewrite(_, _, _) { @is_taken_over() }
   claim io.Folder.rename never called
 
   // A recorder replaces and removes the file that it holds, so that's never another user's.
@@ -149,20 +160,31 @@ pub fn Abandoned.resume(self, document: Document) -> Recorder {
     @is_seen_as_mine() or io.Folder.rename_new(to: held.name) returned _
   }
 
-  claim if succeeds and @replay.ending is not :damaged {
+  // Their session is copied whole, to a new file.
+  claim if succeeds and not @is_seen_as_mine() { result.has_recorded(@replay.session) }
+
+  claim if succeeds and @is_seen_as_mine() and @replay.ending is not :damaged {
     result.held is some(held) and held.name == @name
   }
 
   claim if succeeds and @replay.ending is :damaged and not @replay.session.edits.is_empty() {
-    result.held is not none and Recorder.repair(work: @replay.session) returned _
+    result.held is not none
+      and (Recorder.repair(work: @replay.session) returned _
+        or Recorder.rewrite(work: @replay.session) returned _)
   }
 
   held = @take_over(document)
-  if @replay.ending is not :damaged { return Recorder { held, size: @stat.size } }
+  is_mine = held.other_owner() is none
+  if is_mine and @replay.ending is not :damaged { return Recorder { held, size: @stat.size } }
 
-  // Only the user may drop the damaged part, so that file stays, unlocked. Anyone may then discard
-  // it, so the session needs a file of its own at once.
+  // Another user's file stays, unlocked, and so does a damaged one, whose end only the user may
+  // drop. Anyone may then discard it, so the session needs a file of its own at once.
   var recorder = Recorder.new()
-  recorder.repair(document, @replay.session)
+  if is_mine {
+    recorder.repair(document, @replay.session)
+  } else {
+    recorder.rewrite(document, @replay.session)
+  }
+
   recorder
 }

@@ -47,7 +47,7 @@ fn Editor.list_sessions(edit self) -> Text? {
   // Each number stands for the session that was described with it.
   claim if succeeds {
     @offered.size == offers.describe.calls.size
-      and every offers.describe(number, replay, _) returned _ {
+      and every offers.describe(number, replay, _, _) returned _ {
         @offered.get(number) is some(offer) and offer.replay == replay
       }
   } else {

@@ -3,6 +3,7 @@ import time
 import ./display
 import ./journal { Replay }
 import ./recovery { Survey }
+import ./users
 
 fn time_of(moment: Moment) -> Text {
   clock = time.time_of_day(moment)
@@ -12,8 +13,11 @@ fn time_of(moment: Moment) -> Text {
 // `file` is what the document holds now. The sessions are numbered from 1.
 pub fn describe_all(found: Survey, file: [u8]?) -> Text {
   claim if succeeds { describe.calls.size == found.abandoned.size }
-  claim every describe(number, replay, compared) returned _ {
-    found.abandoned.get(number - 1) is some(offer) and offer.replay == replay and compared == file
+  claim every describe(number, replay, other_owner, compared) returned _ {
+    found.abandoned.get(number - 1) is some(offer)
+      and offer.replay == replay
+      and offer.other_owner == other_owner
+      and compared == file
   }
 
   var text = ""
@@ -26,7 +30,10 @@ pub fn describe_all(found: Survey, file: [u8]?) -> Text {
     text.add("{found.open_elsewhere.with_noun("session is", "sessions are")} open elsewhere\n")
   }
 
-  for index, offer in found.abandoned { text.add(describe(index + 1, offer.replay, file)) }
+  for index, offer in found.abandoned {
+    text.add(describe(index + 1, offer.replay, offer.other_owner, file))
+  }
+
   if not found.abandoned.is_empty() {
     text.add("type history, resume or discard, and a session's number\n")
   }
@@ -34,13 +41,19 @@ pub fn describe_all(found: Survey, file: [u8]?) -> Text {
   text
 }
 
-fn describe(number: Int, replay: Replay, file: [u8]?) -> Text {
+fn describe(number: Int, replay: Replay, other_owner: Int?, file: [u8]?) -> Text {
   claim if succeeds { result.starts_with("session {number}, ") }
 
   work = replay.session
   verdict = work.verdict(file)
   edits = work.edits.size.with_noun("edit", "edits")
-  var text = "session {number}, from {time_of(work.began)}, {edits}: {verdict.description}\n"
+  owner = if other_owner is some(user) {
+    ", by user {display.visible(users.name_of(user))}"
+  } else {
+    ""
+  }
+
+  var text = "session {number}, from {time_of(work.began)}, {edits}{owner}: {verdict.description}\n"
   if replay.ending is :damaged {
     text.add("  the rest of its recovery file is damaged, and may have held more edits\n")
   }

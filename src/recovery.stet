@@ -33,6 +33,12 @@ fn Held.is_in_place(self, folder: io.Folder) -> Bool {
   folder.stat(@name) is some(named) and named.is_same_file(@file.stat())
 }
 
+// Returns the user that the file belongs to, or none if that's the one that jot runs as.
+fn Held.other_owner(self) -> Int? {
+  owner = file_details.metadata_of(@file).user
+  if owner == Process.user() { none } else { owner }
+}
+
 // Whether the latest look found that this name still leads to the file that's held.
 spec fn is_seen_in_place(name: Str) -> Bool {
   last Held.is_in_place(checked, _) returned true and checked.name == name
