@@ -255,6 +255,21 @@ test "editing goes on after one failure at any step of the first edit" with scen
   })
 }
 
+test "each way of leaving says whether there are unsaved edits" with scenarios {
+  scenarios.run(main, autostart: false, files: [("list", "milk\neggs\n")], () => {
+    (rest, exit_code, shown) = each(
+      ("", 0, kept),
+      ("delete 9\nsave\n", 1, kept),
+      ("delete 3\nquit\n", 0, "deleted line 3\n"),
+      ("save", 0, "saved 3 lines\n"),
+    )
+    ran = run_command("list", input: "append bread\n{rest}")
+    expect ran.exit_code == exit_code and ran.stdout == "list: 2 lines\ninserted line 3\n{shown}"
+    expect ran.stderr
+      == if exit_code == 0 { "" } else { "jot: no such line: the text has 3 lines\n" }
+  })
+}
+
 test "a recovery file that someone removes or empties is written again" with scenarios {
   with_notes(() => {
     running = start_jot(["delete 1"])
@@ -343,6 +358,21 @@ test "quit is refused while the editor has the only copy of the edits" with scen
 
 fn set_folder_mode(mode: Int) {
   main_host().run_function(() => file_details.chmod(".", mode))
+}
+
+const kept = "your unsaved edits are kept for next time\n"
+
+test "the edits are said to be kept even if the document has become unreadable" with scenarios {
+  with_notes(() => {
+    running = start_jot(["append four"])
+    main_host().run_function(() => file_details.chmod("notes", 0o200))
+    running.type_text("quit\r")
+    expect running.wait_for_exit(1m) == 2
+    expect running.stdout().ends_with(kept) and running.stderr() == "jot: notes: access is denied\n"
+
+    main_host().run_function(() => file_details.chmod("notes", 0o644))
+    expect offered().starts_with("session 1, from TODAY, 1 edit: safe to resume\n")
+  })
 }
 
 test "quit isn't fooled by a cut recovery file that a refused edit has filled" with scenarios {

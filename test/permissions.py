@@ -113,6 +113,20 @@ def unreadable_document():
     expect_recovery(notes)
 
 
+def document_becomes_unreadable():
+    notes = new_notes("locked-out")
+    pipes = {stream: subprocess.PIPE for stream in ["stdin", "stdout", "stderr"]}
+    editor = subprocess.Popen(UNPRIVILEGED + [PROGRAM, notes], text=True, **pipes)
+    print("append two", file=editor.stdin, flush=True)
+    assert [editor.stdout.readline() for _ in range(2)][1] == "inserted line 2\n"
+    notes.chmod(0o200)
+    out, err = editor.communicate("quit\n", timeout=60)
+    assert out == "your unsaved edits are kept for next time\n", out
+    assert (editor.returncode, err) == (2, f"jot: {notes}: access is denied\n")
+    notes.chmod(0o644)
+    expect_recovery(notes)
+
+
 def another_users_recovery_file():
     notes = new_notes("shared")
     theirs = abandon(notes)
@@ -178,6 +192,7 @@ unwritable_folder()
 saved_session_in_unwritable_folder()
 read_only_document()
 unreadable_document()
+document_becomes_unreadable()
 if not IS_ROOT:
     skip("the rest passed, but only root can make another user's file")
 another_users_recovery_file()
