@@ -375,6 +375,60 @@ test "the edits are said to be kept even if the document has become unreadable" 
   })
 }
 
+type Trouble = nothing | unreadable_document | document_is_folder | failing_change(Int)
+
+test "however jot leaves, it says that the edits are kept if it has made sure of them"
+    with scenarios {
+  with_notes(() => {
+    running = start_command("notes")
+    running.type_text("append four\n")
+    expect becomes_true(1m, () => running.stdout().contains("inserted"))
+    is_removed = each(true, false)
+    if is_removed { remove_file(side_files()[0]) }
+
+    others: List<Trouble> = [:nothing, :unreadable_document, :document_is_folder]
+    trouble = each(others + List.filled_by(10, passed => Trouble.failing_change(passed)))
+    match trouble {
+      :nothing => {}
+      :unreadable_document => main_host().run_function(() => file_details.chmod("notes", 0o200))
+      :document_is_folder => main_host().run_function(() => {
+        io.remove("notes")
+        io.make_folders("notes")
+      })
+      :failing_change(passed) => main_host().edit_disk(disk => { disk.failing_changes = [passed] })
+    }
+
+    if each(true, false) { running.close_output() }
+    running.type_text(each("", "quit\n", "print\n", "mistake\n"))
+    running.close_input()
+    expect running.wait_for_exit(1m) is not none
+
+    main_host().edit_disk(disk => { disk.failing_changes = [] })
+    power_loss()
+    times_said = (running.stdout() + running.stderr()).count(kept)
+    if times_said == 0 {
+      // It could only have failed to write the recovery file again.
+      expect is_removed
+        and trouble is :failing_change(_)
+        and not running.stderr().contains("jot: notes:")
+      expect running.exit_code() == 2
+    } else {
+      expect times_said == 1 and can_be_recovered("{original}four\n")
+    }
+  })
+}
+
+test "edits that cancel out aren't called unsaved, even if their file can't be removed"
+    with scenarios {
+  with_notes(() => {
+    running = start_jot(["append four", "delete 4"])
+    set_folder_mode(0o555)
+    running.type_text("quit\r")
+    expect running.wait_for_exit(1m) == 2
+    expect running.stderr().contains("access is denied") and not running.stdout().contains(kept)
+  })
+}
+
 test "quit isn't fooled by a cut recovery file that a refused edit has filled" with scenarios {
   with_notes(() => {
     running = start_jot(["delete 1"])
