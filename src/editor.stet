@@ -303,13 +303,21 @@ fn Editor.keep_edits(edit self) {
   @recorder.repair(@document, @session) catch cause { fail NotKept { cause } }
 }
 
+// `problem` is what went wrong once any edits had been made sure of.
+pub data Parting { are_edits_kept: Bool, problem: io.Error? = none }
+
 // Ends the session. Quitting never loses typing: what wasn't saved is offered the next time.
-pub fn Editor.close(edit self) -> Text {
+pub fn Editor.close(edit self) -> Parting {
   claim before Recorder.rewrite(_, _, work) { work == old @session }
   claim Recorder.repair(work: old @session) called
   claim before Recorder.finish(_, _) { Recorder.repair(work: old @session) returned _ }
 
   @document.follow_path()
   @keep_edits()
-  if @recorder.finish(@document) { "your unsaved edits are kept for next time\n" } else { "" }
+  are_edits_kept = @recorder.finish(@document) catch problem {
+    is_saved = (@session.verdict(@document.read()) is :already_saved) catch _ { false }
+    return Parting { are_edits_kept: not @session.edits.is_empty() and not is_saved, problem }
+  }
+
+  Parting { are_edits_kept }
 }

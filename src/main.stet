@@ -11,7 +11,7 @@ import tasks
 import unix { Terminal }
 import ./commands
 import ./document { Document }
-import ./editor { Editor, NotKept, Refusal }
+import ./editor { Editor, NotKept, Parting, Refusal }
 import ./output { Output }
 import ./recovery
 import ./stopping
@@ -179,28 +179,47 @@ fn converse(edit open: Editor, out: Output) -> u8 {
 }
 
 // Closes the editor, whether or not a signal has come or is still to come.
-fn close(edit open: Editor) -> Text {
+fn close(edit open: Editor) -> Parting {
   if not tasks.is_canceled() { return as_cleanup(() => open.close()) }
 
   // A second Ctrl-C would end jot on the spot.
   sockets.ignore_signals([:int], () => as_cleanup(() => open.close()))
 }
 
+const kept_message = "your unsaved edits are kept for next time"
+
 fn edit_file(path: Path) -> u8 {
   // However the conversation ends, the editor gets to check that its edits are kept.
   claim after Editor.run returned _ { Editor.close called }
 
-  var open = Editor.open(path)
+  // If they are, the user is told, unless a signal has come.
+  claim after Editor.close returned parting {
+    not parting.are_edits_kept
+      or stopping.check failed
+      or Output.show(text: "{kept_message}\n".bytes) returned _
+      or Output.report(message: kept_message) called
+  }
+
+  var open = Editor.open(path), problem: io.Error? = none
   (had_terminal, out) = (Terminal.is_terminal(:input), Output.open())
   out.show(open.greet())
   exit_code = converse(edit open, out) catch e {
     // A terminal that closes can fail a read before its hangup comes. This call delivers that now.
     if had_terminal and not tasks.is_canceled() { _ = Terminal.set_input_mode(:normal) }
-    _ = close(edit open)
-    fail e
+    problem = e
+    2
   }
 
-  out.show(close(edit open))
+  parting = close(edit open)
+  stopping.check()
+  if parting.are_edits_kept {
+    out.show("{kept_message}\n") catch e {
+      out.report(kept_message)
+      problem = problem else e
+    }
+  }
+
+  if (parting.problem else problem) is some(e) { fail e }
   exit_code
 }
 
