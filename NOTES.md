@@ -1,18 +1,7 @@
 # Notes
 
 ## Open questions
-- **Is a session safe to resume if the file has changed, but on other lines?** We say no. It's safe
-  only if the file is, byte for byte, the text that the session started from. Nothing is merged.
-- **Does a missing file equal an empty text?** We say no: there's no saved file, so the session is
-  kept.
-- **If another folder takes the place of the document's, which is being edited?** We say the one
-  that the path leads to now. The alternative is to stay with the first, wherever it has gone.
-- **Must edits survive both the removal of their recovery file and a lost terminal?** We say no: the
-  file is written again only at the next edit or on leaving, and a hangup or Ctrl-C ends jot at once.
-  It could catch those signals, or watch the file.
-- **Should another user's recovery file be offered?** It is, if it can be read, and nothing says
-  whose it is. So in a shared folder, someone can plant a session, though its changes are shown
-  before it's resumed. The alternative is to name its owner, or to leave it alone.
+None.
 
 ## Rules that must always hold
 1. Once the editor has acknowledged my edit, I can get it back, in the order I made it, even after a
@@ -22,8 +11,13 @@
 4. A plain save never overwrites changes that someone else made to the file.
 5. A session that's open in another editor is left alone.
 6. An edit changes only the lines that I named.
+7. However jot ends, short of being killed outright, it first makes sure that my acknowledged edits
+   can be recovered.
+8. Resuming another user's session never changes it or puts it out of their reach.
 
 ## Other rules that a user would notice
+- A session is in conflict even if the file has changed only on other lines. Nothing is merged.
+- A missing file doesn't equal an empty text, so a session whose text is empty is then kept.
 - The recovery file for notes.txt is `.notes.txt.jot-ID`, and only its owner can read it. It's made
   at the first edit, so a folder that can't be written allows looking but not editing.
 - A `.draft` beside it is a recovery file that was still being written. The next run removes it.
@@ -32,9 +26,14 @@
 - If another folder takes the place of the document's, the session goes on in the new one, and any
   recovery file in the old one stays there. If the folder is only moved, edits are still recorded in
   it, but to save them you have to quit and open the document by its new path.
-- The edit that was under way at a crash may be recovered too, though it was never acknowledged. So
-  may a refused one, if the disk won't let its record be cut off. If you have unsaved edits, `quit`
-  is then refused until the recovery file can be written again.
+- The edit that was under way at a crash or a signal may be recovered too, though it was never
+  acknowledged. So may a refused one, if the disk won't let its record be cut off. If you have
+  unsaved edits, `quit` is then refused until the recovery file can be written again.
+- After a signal, no further line is carried out, but a save that had begun may have been made.
+  Nothing is said of edits that are kept. A signal that was ignored when jot started stays ignored.
+- If standard output has failed, "your unsaved edits are kept for next time" goes to standard error.
+- A session belongs to the owner of its recovery file, whose name is looked up in /etc/passwd alone.
+  To discard another user's session after resuming it, list it again with `sessions`.
 - A recovery file with bytes that can't be read, as a power cut may leave, is offered up to that
   point, and stays until the user discards it, even once it has been resumed and saved. Resuming it
   copies its edits to a new recovery file, and is refused if that can't be written. One whose

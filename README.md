@@ -36,6 +36,9 @@ Now close the terminal, and open another:
 | safe to resume | is exactly what the session started from | `resume` it and `save` |
 | in conflict | is anything else | you're shown the file's own changes too, and only `overwrite` saves it |
 
+Another user's session is offered too, if you can read it, and its heading names them, as in `1 edit,
+by user nobody: safe to resume`. Resuming it makes a private copy for you, and leaves theirs as it is.
+
 ## Commands
 LINES is a line's number, or a range such as `2,5`.
 
@@ -59,6 +62,16 @@ LINES is a line's number, or a range such as `2,5`.
 Commands can be piped in, and then the first one that fails ends the run with exit code 1. Exit code
 2 means that the document couldn't be opened, or that the editor couldn't go on or end cleanly.
 
+On SIGHUP, SIGINT (Ctrl-C), SIGTERM, SIGQUIT or SIGXCPU, jot makes sure of its recovery file, and
+then ends by that signal within five seconds. It doesn't save, or carry out a half-typed line. If the
+edits can't be kept, it says so and ends anyway. Under `nohup`, a hangup is ignored.
+
+## Limits
+- If a recovery file is removed, it's written again at the next edit or on leaving. Until then,
+  SIGKILL or a power cut still loses the edits. So does a signal that isn't listed above, a disk too
+  slow for the five seconds, or a second Ctrl-C before jot has been able to act on the first.
+- If a save's last sync fails, the file may have been replaced though an error is shown.
+
 ## What's proved
 The proofs are about the file calls that jot makes, their order and their bytes. They tell open files
 apart by name. They don't show that a disk keeps what was synced, that a lock keeps others out, or
@@ -68,14 +81,15 @@ that no other program changes a file between a check and the next call.
 - When an edit is acknowledged, what has been written to the recovery file and synced is exactly the
   session's starting text and all of its edits, this one last. An edit that can't be recorded isn't
   made.
-- Those bytes replay as that same session. Whatever follows them, all of its edits come back first.
+- Those bytes replay as that same session, unless a signal stops the replay. Whatever follows them,
+  all of its edits come back first.
 - When a write to the recovery file has failed, it's cut back only to the end of those bytes.
 - A new recovery file has the whole session, and is locked and synced, before it's renamed into
   place. Nothing is added to it until a folder has been synced after that.
 - With unsaved edits, `quit` succeeds only if the recovery file has just been written, or still has
   its name and has been read back with those edits and no others. That check is also made when the
-  input ends, or the input or the output fails. At a terminal, Ctrl-D is tried as `quit`. A signal
-  ends jot without it.
+  input ends, the input or the output fails, or a signal cancels the work. At a terminal, Ctrl-D is
+  tried as `quit`. That signals do cancel the work, and in time, is only tested.
 
 **Your document changes only when you save.**
 - It's replaced only while a `save` or `overwrite` that you typed is carried out, and only with the
@@ -95,6 +109,8 @@ that no other program changes a file between a check and the next call.
   brings back its starting text and edits, and is refused if you have edits of your own.
 - Another run's file is offered or removed only once it has been locked. To be resumed or discarded,
   it has to be locked exclusively, and be the same file, of the same size and time, as was listed.
+- `resume` goes on in the same recovery file only if that was seen to belong to the user that jot runs
+  as. Otherwise it succeeds only once a new file has the starting text and all of the edits.
 
 **An edit changes only the lines that you named.**
 - An edit command makes one edit, with the line numbers and the text that you typed. Once it has been
@@ -106,6 +122,10 @@ that no other program changes a file between a check and the next call.
 - That edits survive a kill, a hangup, a power cut and a full or failing disk. Those are simulated
   at each file operation, and the kill and the hangup are also tried for real. That the folder which
   is synced is the document's.
+- That a signal is acted on within five seconds, with the terminal gone, the output stalled or a long
+  comparison under way, and that no line is carried out after it. Those are tried for real, and a
+  signal is simulated at each file operation.
+- That jot says the edits are kept whenever they are, and names a session's owner.
 - That an edit isn't added to a recovery file that another program has changed. jot tells by the
   file's size and time, so a change that keeps both is found only on leaving.
 - That the record of a refused edit is taken out of the recovery file.
@@ -118,11 +138,12 @@ that no other program changes a file between a check and the next call.
 - That the session follows the document's path if another folder takes the place of its own.
 - That one document's recovery files aren't taken for another's.
 - An unwritable folder, a read-only or unreadable document and another user's recovery file, all for
-  real. The last is tried only when the tests run as root.
+  real. The last is tried only when the tests run as root, which gives the file away and never
+  becomes that user.
 - That a line which the terminal has cut is refused, and that editing goes on if Ctrl-D is refused.
 - Splitting the input into lines, understanding every valid command, and all that's displayed.
 
 That an edit lies within the text is checked on every call.
 
-On a document of a million lines (30 MB), an edit takes about 20 ms, and replaying a session of 200
+On a document of a million lines (30 MB), an edit takes about 6 ms, and replaying a session of 200
 edits takes under half a second.
