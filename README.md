@@ -36,8 +36,9 @@ Now close the terminal, and open another:
 | safe to resume | is exactly what the session started from | `resume` it and `save` |
 | in conflict | is anything else | you're shown the file's own changes too, and only `overwrite` saves it |
 
-Another user's session is offered too, if you can read it, and its heading names them, as in `1 edit,
-by user nobody: safe to resume`. Resuming it makes a private copy for you, and leaves theirs as it is.
+Another user's session is offered too, if you can read it, and its heading names them, as in
+`1 edit, by user nobody: safe to resume`. Resuming it makes a private copy for you, and leaves
+theirs as it is.
 
 ## Commands
 LINES is a line's number, or a range such as `2,5`.
@@ -63,8 +64,8 @@ Commands can be piped in, and then the first one that fails ends the run with ex
 2 means that the document couldn't be opened, or that the editor couldn't go on or end cleanly.
 
 On SIGHUP, SIGINT (Ctrl-C), SIGTERM, SIGQUIT or SIGXCPU, jot makes sure of its recovery file, and
-then ends by that signal within five seconds. It doesn't save, or carry out a half-typed line. If the
-edits can't be kept, it says so and ends anyway. Under `nohup`, a hangup is ignored.
+then ends by that signal within five seconds. It doesn't save, or carry out a half-typed line. If
+the edits can't be kept, it says so and ends anyway. Under `nohup`, a hangup is ignored.
 
 ## Limits
 - If a recovery file is removed, it's written again at the next edit or on leaving. Until then,
@@ -109,8 +110,8 @@ that no other program changes a file between a check and the next call.
   brings back its starting text and edits, and is refused if you have edits of your own.
 - Another run's file is offered or removed only once it has been locked. To be resumed or discarded,
   it has to be locked exclusively, and be the same file, of the same size and time, as was listed.
-- `resume` goes on in the same recovery file only if that was seen to belong to the user that jot runs
-  as. Otherwise it succeeds only once a new file has the starting text and all of the edits.
+- `resume` goes on in the same recovery file only if that was seen to belong to the user that jot
+  runs as. Otherwise it succeeds only once a new file has the starting text and all of the edits.
 
 **An edit changes only the lines that you named.**
 - An edit command makes one edit, with the line numbers and the text that you typed. Once it has been
@@ -122,9 +123,9 @@ that no other program changes a file between a check and the next call.
 - That edits survive a kill, a hangup, a power cut and a full or failing disk. Those are simulated
   at each file operation, and the kill and the hangup are also tried for real. That the folder which
   is synced is the document's.
-- That a signal is acted on within five seconds, with the terminal gone, the output stalled or a long
-  comparison under way, and that no line is carried out after it. Those are tried for real, and a
-  signal is simulated at each file operation.
+- That a signal is acted on within five seconds, with the terminal gone, the output stalled or a
+  long comparison under way, and that no line is carried out after it. Those are tried for real, and
+  a signal is simulated at each file operation.
 - That jot says the edits are kept whenever they are, and names a session's owner.
 - That an edit isn't added to a recovery file that another program has changed. jot tells by the
   file's size and time, so a change that keeps both is found only on leaving.
@@ -145,5 +146,5 @@ that no other program changes a file between a check and the next call.
 
 That an edit lies within the text is checked on every call.
 
-On a document of a million lines (30 MB), an edit takes about 6 ms, and replaying a session of 200
+On a document of a million lines (30 MB), an edit takes under 10 ms, and replaying a session of 200
 edits takes under half a second.
