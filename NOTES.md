@@ -1,22 +1,36 @@
 # Notes
 
 ## Open questions
-None.
+- Is a last line with no ending equal to the same line with one, when both sides of a merge put it
+  in? jot says no, as `diff` does. So if I append `bread` while the file's last line becomes `brown
+  rice` and an unfinished `bread`, there's no clash, and the merged text has `bread` twice.
 
 ## Rules that must always hold
 1. Once the editor has acknowledged my edit, I can get it back, in the order I made it, even after a
    kill or a power cut.
 2. My document doesn't change until I save.
 3. A session is thrown away without my asking only if its text is exactly what's in the saved file.
-4. A plain save never overwrites changes that someone else made to the file.
+4. A plain save never overwrites changes that someone else made to the file, unless I've merged them.
 5. A session that's open in another editor is left alone.
 6. An edit changes only the lines that I named.
 7. However jot ends, short of being killed outright, it first makes sure that my acknowledged edits
    can be recovered.
 8. Resuming another user's session never changes it or puts it out of their reach.
+9. A merge loses no change, mine or the file's, except at a clash where I chose the other side, and
+   it invents no line.
+10. After a crash, a merge is there whole or not at all, and my earlier edits are there either way.
 
 ## Other rules that a user would notice
-- A session is in conflict even if the file has changed only on other lines. Nothing is merged.
+- A session is in conflict even if the file has changed only on other lines, until I `merge`. Its
+  offer ends with how many clashes that would find, unless the file has been removed.
+- A merge is one edit. The session keeps its time and its history, but from then on counts as having
+  started from the file as it was merged.
+- If I have no edits, `merge` takes the file's text, and I still have none. Edits that cancel out
+  are still edits.
+- If the file is still what the session started from, there's nothing to merge. Otherwise, if it has
+  been removed, `merge` and `clashes` fail.
+- In a merge, lines that one side adds just above or below a run that the other replaces stay above
+  or below the replacement. A line with no ending gets the one that my text uses, if a line follows.
 - A missing file doesn't equal an empty text, so a session whose text is empty is then kept.
 - The recovery file for notes.txt is `.notes.txt.jot-ID`, and only its owner can read it. It's made
   at the first edit, so a folder that can't be written allows looking but not editing.
@@ -40,7 +54,8 @@ None.
   beginning can't be read, or that you may not read, is reported by name and left alone.
 - A recovery file that's removed or changed during a session is written again at the next edit or on
   leaving. If that fails, or the file's name can't be synced, `quit` and Ctrl-D are refused. A
-  second Ctrl-D in a row leaves anyway.
+  second Ctrl-D in a row leaves anyway, and so does the end of piped input. jot then says that the
+  edits can't be kept, and exits with 2.
 - A read-only document can be edited, but neither `save` nor `overwrite` replaces it.
 - A session can't be resumed over unsaved edits. Nor can it be resumed or discarded if another
   editor has taken it up since it was listed.
