@@ -235,8 +235,7 @@ fn main() -> u8 {
     edit_file(options.file.path()) catch failure {
       message = match failure {
         io.Error(io.Error { reason: :canceled, .. }) => return 2
-        NotKept(lost) if tasks.is_canceled() => lost.message()
-        NotKept(lost) => lost.cause.unquoted()
+        NotKept(lost) => lost.message()
         io.Error(e) => e.unquoted()
       }
 

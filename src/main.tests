@@ -360,6 +360,20 @@ fn set_folder_mode(mode: Int) {
   main_host().run_function(() => file_details.chmod(".", mode))
 }
 
+test "if the edits can't be kept at the end of piped input, jot says so" with scenarios {
+  with_notes(() => {
+    running = start_command("notes")
+    running.type_text("delete 1\n")
+    expect becomes_true(1m, () => running.stdout().contains("deleted"))
+    remove_file(side_files()[0])
+    set_folder_mode(0o555)
+    running.close_input()
+    expect running.wait_for_exit(1m) == 2
+    expect running.stderr().starts_with("jot: your unsaved edits can't be kept: .notes.jot-")
+    expect running.stderr().ends_with(": access is denied\n")
+  })
+}
+
 const kept = "your unsaved edits are kept for next time\n"
 
 test "the edits are said to be kept even if the document has become unreadable" with scenarios {
@@ -411,6 +425,7 @@ test "however jot leaves, it says that the edits are kept if it has made sure of
       expect is_removed
         and trouble is :failing_change(_)
         and not running.stderr().contains("jot: notes:")
+        and running.stderr().contains("jot: your unsaved edits can't be kept: ")
       expect running.exit_code() == 2
     } else {
       expect times_said == 1 and can_be_recovered("{original}four\n")
