@@ -103,10 +103,16 @@ fn offset_past(text: [u8], n: Int) -> Size {
 }
 
 // A new line ends as the text's first line does.
-fn line_ending(text: [u8]) -> Str {
+pub fn line_ending(text: [u8]) -> Str {
   claim result.bytes == ending_of(text)
 
   if text.find('\n') is some(at) and text[..at].ends_with("\r") { "\r\n" } else { "\n" }
+}
+
+// Adds lines to the end of a text, and finishes its last line if any come after that.
+pub fn extend(edit text: List<u8>, more: [u8], ending: [u8]) {
+  if has_unfinished_line(text) and not more.is_empty() { text.extend(ending) }
+  text.extend(more)
 }
 
 pub fn slice(text: [u8], range: Range) -> [u8] {
