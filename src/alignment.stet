@@ -75,6 +75,21 @@ fn Cut.advanced(self, to: Size, passed: [Change]) -> Cut {
   Cut { start: to, mine, theirs }
 }
 
+// Returns where each part of a group ends, given that it begins at `from`.
+fn group_cuts(group: [Change], from: Cut, mine: [u8], theirs: [u8]) -> List<Cut> {
+  end = from.advanced(group.map(change => change.to).max() else panic("an empty group"), group)
+  if mine[from.mine..end.mine] == theirs[from.theirs..end.theirs] or has_clash(group) {
+    return [end]
+  }
+
+  var found = List<Cut>()
+  for change in group {
+    found.push((found.last() else from).advanced(change.to, [change]))
+  }
+
+  found
+}
+
 // Returns where each part ends. A part is untouched lines, or one side's change, or a whole group
 // that clashes or reads the same on both sides.
 pub fn cuts(start: [u8], mine: [u8], theirs: [u8]) -> List<Cut> {
@@ -84,19 +99,9 @@ pub fn cuts(start: [u8], mine: [u8], theirs: [u8]) -> List<Cut> {
 
   var found = List<Cut>(), at = Cut { start: 0, mine: 0, theirs: 0 }
   for group in groups(all) {
-    at = at.advanced(group[0].from, [])
-    found.push(at)
-
-    end = at.advanced(group.map(change => change.to).max() else panic("an empty group"), group)
-    if mine[at.mine..end.mine] == theirs[at.theirs..end.theirs] or has_clash(group) {
-      at = end
-      found.push(at)
-    } else {
-      for change in group {
-        at = at.advanced(change.to, [change])
-        found.push(at)
-      }
-    }
+    from = at.advanced(group[0].from, [])
+    found += [from] + group_cuts(group, from, mine, theirs)
+    at = found[found.size - 1]
   }
 
   found + [at.advanced(start.size, [])]

@@ -28,6 +28,14 @@ test "a group that reads the same on both sides is one part" {
   expect aligned("abc", "aXYc", "aXYc") == "a/a/a b/XY/XY c/c/c"
 }
 
+// No short texts were found on which diff gives such a group, but it doesn't promise not to.
+test "a group that reads the same is one part even if its changes don't clash" {
+  first = Change { side: :mine, from: 0, to: 2, added: [] }
+  second = Change { side: :theirs, from: 2, to: 4, added: [] }
+  expect group_cuts([first, second], Cut { start: 0, mine: 0, theirs: 0 }, "a\n", "a\n")
+    == [Cut { start: 4, mine: 2, theirs: 2 }]
+}
+
 test "a group that clashes is one part, with every change that it touches" {
   expect aligned("abcd", "Xcd", "aYd") == "abc/Xc/aY d/d/d"      // the same line taken out
   expect aligned("abc", "Xbc", "aXc") == "ab/Xb/aX c/c/c"        // an equal line put in
