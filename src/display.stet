@@ -76,7 +76,8 @@ fn each_edit(work: Session) -> Text {
     from = then.text[..change.at].find_last('\n').map(at => at + 1) else 0
     before = then.text[from..change.at + change.deleted]
     after = concat([then.text[from..change.at], change.inserted])
-    shown.add("edit {index + 1}:\n{differing_lines(before, after, lines.count(then.text[..from]))}")
+    shown.add("edit {index + 1}{if change.merged is none { "" } else { " (merge)" }}:\n")
+    shown.add(differing_lines(before, after, lines.count(then.text[..from])))
     then.apply(change)
   }
 

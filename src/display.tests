@@ -1,4 +1,5 @@
 import tasks
+import ./session { Edit }
 
 test "a listing numbers its lines, and hides their endings" {
   expect listing("a\r\n\nb", 9) == "   9  a\n  10  \n  11  b\n"
@@ -20,6 +21,16 @@ test "differences are numbered by the text that has them" {
 
 test "a difference in line endings can be seen" {
   expect differences("a\r\n", "a") == "  -   1  a\\x0d\n  +   1  a (no line ending)\n"
+}
+
+test "history marks a merge, even one that changed no line" {
+  var work = Session.new(Moment.epoch(), copy "a\nb\n".bytes)
+  file = copy "a\nc\n".bytes
+  for _ in 0..2 {
+    work.apply(Edit { at: 0, deleted: 4, inserted: file, merged: file })
+  }
+
+  expect history(work) == "edit 1 (merge):\n  -   2  b\n  +   2  c\nedit 2 (merge):\n"
 }
 
 test "work that may take long gives up once it's canceled" {

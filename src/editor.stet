@@ -230,7 +230,7 @@ fn Editor.save(edit self, may_overwrite: Bool) -> Text {
   // What's saved is the session's text, and a plain save replaces nothing that the session lacks.
   claim before Document.replace(_, replaced, text) {
     text == old @session.text
-      and (may_overwrite or replaced == old @session.start or replaced == old @session.text)
+      and (may_overwrite or replaced == (old @session).base() or replaced == old @session.text)
   }
 
   claim if succeeds {

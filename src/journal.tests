@@ -1,6 +1,6 @@
 import codec
 
-data DrawnEdit { at: u8, deleted: u8, inserted: List<u8> }
+data DrawnEdit { at: u8, deleted: u8, inserted: List<u8>, merged: List<u8>? = none }
 
 // Returns a session as it was at first, and then after each edit.
 fn stages(start: List<u8>?, drawn: [DrawnEdit]) -> List<Session> {
@@ -9,7 +9,7 @@ fn stages(start: List<u8>?, drawn: [DrawnEdit]) -> List<Session> {
   for each_edit in drawn {
     at = Int(each_edit.at) % (work.text.size + 1)
     deleted = Int(each_edit.deleted) % (work.text.size - at + 1)
-    work.apply(Edit { at, deleted, inserted: each_edit.inserted })
+    work.apply(Edit { at, deleted, inserted: each_edit.inserted, merged: each_edit.merged })
     all.push(work)
   }
 
@@ -19,7 +19,7 @@ fn stages(start: List<u8>?, drawn: [DrawnEdit]) -> List<Session> {
 fn sample_stages() -> List<Session> {
   stages(copy "one\ntwo\n".bytes, [
     DrawnEdit { at: 4, deleted: 0, inserted: copy "new\n".bytes },
-    DrawnEdit { at: 0, deleted: 4, inserted: [] },
+    DrawnEdit { at: 0, deleted: 4, inserted: [], merged: copy "two\n".bytes },
     DrawnEdit { at: 4, deleted: 4, inserted: copy "2\n".bytes },
   ])
 }
@@ -103,5 +103,6 @@ test "a recovery file from the first version still replays" {
   expect replay(concat(["jot recovery file 1\n", records])) is some(found)
     and found.ending == :whole
     and found.session.start == "one\ntwo\n".bytes
+    and found.session.base() == found.session.start
     and found.session.text == "2\n".bytes
 }

@@ -58,7 +58,7 @@ fn describe(number: Int, replay: Replay, other_owner: Int?, file: [u8]?) -> Text
     text.add("  the rest of its recovery file is damaged, and may have held more edits\n")
   }
 
-  if verdict is :in_conflict { text.add(outside_changes(work.start, file)) }
+  if verdict is :in_conflict { text.add(outside_changes(work.base(), file)) }
   text + section("saving it would change the file:", file else [], work.text)
 }
 

@@ -1,8 +1,9 @@
 // A session is the text that someone started from, and the edits that they have made to it since.
 import bytes { Bytes }
 
-// Deletes `deleted` bytes at the offset `at`, and inserts `inserted` in their place.
-pub data Edit { at: Size, deleted: Size, inserted: List<u8> }
+// Deletes `deleted` bytes at the offset `at`, and inserts `inserted` in their place. If it's a
+// merge, `merged` is the file as it was merged, so that a crash can't keep one without the other.
+pub data Edit { at: Size, deleted: Size, inserted: List<u8>, merged: List<u8>? = none }
 pub Edit is Bytes { is_saved = true }
 
 // Whether the bytes that this deletes are all within a text of that size.
@@ -58,6 +59,15 @@ pub fn Session.apply(edit self, take change: Edit) {
   @edits.push(change)
 }
 
+// The starting text that now counts: the file as it was last merged, or else as the session began.
+pub fn Session.base(self) -> [u8]? {
+  for change in reverse @edits {
+    if change.merged is some(file) { return file }
+  }
+
+  @start
+}
+
 pub table Verdict | description: Str {
   already_saved   | "already saved"
   safe_to_resume  | "safe to resume"
@@ -68,16 +78,16 @@ pub table Verdict | description: Str {
 pub fn Session.verdict(self, file: [u8]?) -> Verdict {
   claim (result is :already_saved)
     == (file is some(saved) and saved == replayed(@start else [], @edits))
-  claim (result is :safe_to_resume) == (result is not :already_saved and file == @start)
+  claim (result is :safe_to_resume) == (result is not :already_saved and file == @base())
 
   // Saving a session that isn't in conflict loses nothing that it hasn't seen.
   claim if result is not :in_conflict and file is some(saved) {
-    saved == @text or saved == (@start else [])
+    saved == @text or saved == (@base() else [])
   }
 
   if file is some(saved) and saved == @text {
     :already_saved
-  } else if file == @start {
+  } else if file == @base() {
     :safe_to_resume
   } else {
     :in_conflict

@@ -37,3 +37,12 @@ test "edits that cancel out are in conflict once the file has changed" {
   expect session.verdict("a".bytes) == :already_saved
   expect session.verdict("c".bytes) == :in_conflict
 }
+
+test "after a merge, the verdict goes by the file as it was last merged" {
+  first = Edit { ..insertion(0, "1"), merged: copy "1a".bytes }
+  second = Edit { ..insertion(0, "2"), merged: copy "21a".bytes }
+  session = session_from(each(none, copy "a".bytes), [first, second, insertion(0, "mine")])
+  expect session.verdict("21a".bytes) == :safe_to_resume
+  expect session.verdict(each("a", "1a").bytes) == :in_conflict
+  expect session.verdict(none) == :in_conflict
+}
