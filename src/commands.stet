@@ -1,5 +1,6 @@
 // Reads the lines that the user types.
 import ./lines { LineNumber, Range }
+import ./merge { Choice }
 
 pub type Command =
   | print(Range?)
@@ -8,6 +9,7 @@ pub type Command =
   | change(Range, line: List<u8>)
   | delete(Range)
   | diff
+  | merge(Choice?)
   | save
   | overwrite
   | revert
@@ -25,6 +27,7 @@ table Verb  | letter: Str? | operands: Str | purpose: Str {
   change    | "c"          | "LINES TEXT"  | "replace lines with one line"
   delete    | "d"          | "LINES"       | "delete lines"
   diff      | none         | ""            | "show how the text differs from the file"
+  merge     | none         | "[CHOICE]"    | "bring the file's changes into the text"
   save      | "w"          | ""            | "write the text to the file, unless someone else has changed that"
   overwrite | none         | ""            | "write the text to the file, whatever it holds"
   revert    | none         | ""            | "throw away this session's edits, and read the file again"
@@ -46,7 +49,8 @@ pub fn help() -> Text {
     text.add("{verb.letter else " "}  {verb.usage().pad_end(17)}  {verb.purpose}\n")
   }
 
-  text + "LINES is a line's number, or a range such as 2,5.\n"
+  text.add("LINES is a line's number, or a range such as 2,5.\n")
+  text + "CHOICE is mine, theirs or both, and says whose lines to keep at each clash.\n"
 }
 
 spec fn spells_number(word: [u8], number: Int) -> Bool {
@@ -71,6 +75,7 @@ spec fn spells(typed: [u8], command: Command) -> Bool {
     :change(range, line) =>
       word is "change" | "c" and spells_range(place, range) and line == (text else [])
     :delete(range) => word is "delete" | "d" and spells_range(operands.trim(), range)
+    :merge(choice) => word is "merge" and operands.trim() == (choice?.name else "").bytes
     :save => word is "save" | "w"
     :overwrite => word is "overwrite"
     :revert => word is "revert"
@@ -101,6 +106,8 @@ fn parse_operands(verb: Verb, operands: [u8]) -> Command? {
     :change => :change(try parse_range(place), text else [])
     :delete => :delete(try parse_range(operands.trim()))
     :diff => alone(:diff, operands)
+    :merge if operands.trim().is_empty() => :merge(none)
+    :merge => :merge(try Choice.all.first_where(choice => operands.trim() == choice.name.bytes))
     :save => alone(:save, operands)
     :overwrite => alone(:overwrite, operands)
     :revert => alone(:revert, operands)

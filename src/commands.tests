@@ -2,6 +2,8 @@ test "commands have names and letters" {
   expect parse(each("print", "p", "  p ")) == :print(none)
   expect parse(each("print 2,5", "p 2,5 ")) == :print(Range { first: 2, last: 5 })
   expect parse(each("delete 3", "d 3")) == :delete(Range { first: 3, last: 3 })
+  expect parse(each("merge", "merge ")) == :merge(none)
+  expect parse("merge  theirs ") == :merge(Choice.theirs)
   expect parse(each("quit", "q")) == :quit
 }
 
@@ -18,6 +20,7 @@ test "mistakes are refused" {
     "delete {each("", "0", "-1", "3,2", "1,", "1 2", "x", "99999999999999999999")}"
   ) fails :bad_operands("delete LINES")
   expect parse("insert hello") fails :bad_operands("insert LINE TEXT")
+  expect parse("merge {each("all", "Mine", "mine both")}") fails :bad_operands("merge [CHOICE]")
   expect parse("quit now") fails :bad_operands("quit")
 }
 

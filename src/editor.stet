@@ -1,12 +1,15 @@
 // Carries out commands. Each one returns what to tell the user, or fails.
+import cores
 import io
 import ./commands { Command }
 import ./display
 import ./document { Document }
 import ./lines { Range }
+import ./merge { Choice }
 import ./offers
 import ./recovery { Abandoned, Recorder }
 import ./session { Edit, Session }
+import ./stopping
 
 // A command that can't be carried out as things stand.
 pub data Refusal { message: Text }
@@ -106,7 +109,7 @@ pub fn Editor.run(edit self, command: Command) -> Text {
     succeeds == (is_possible_edit(command, old @session.text) and Recorder.record never failed)
   }
 
-  // Nothing else touches the session, but for a save, a revert or a resume that succeeds.
+  // Nothing else touches the session, but for a merge, a save, a revert or a resume that succeeds.
   claim if fails
       or command is :print(_) | :diff | :sessions | :history(_) | :discard(_) | :help | :quit {
     @session == old @session
@@ -149,6 +152,7 @@ pub fn Editor.run(edit self, command: Command) -> Text {
     :change(range, line) => @change(range, line)
     :delete(range) => @delete(range)
     :diff => @diff()
+    :merge(choice) => @merge(choice)
     :save => @save(may_overwrite: false)
     :overwrite => @save(may_overwrite: true)
     :revert => @revert()
@@ -226,6 +230,36 @@ fn Editor.diff(self) -> Text {
   if differences.is_empty() { "no lines differ\n" } else { differences }
 }
 
+// Returns none if the file is still what the session started from.
+fn Editor.file_to_merge(self) -> List<u8>? {
+  file = @document.read()
+  if file == @session.base() { return none }
+  if file is none { fail Refusal { message: "the file has been removed" } }
+  file
+}
+
+fn merged_text(work: Session, file: [u8], choice: Choice?) -> List<u8> {
+  text = cores.compute(() => merge.text(work.base() else [], work.text, file, choice)) catch e {
+    advice = "see clashes, then merge mine, theirs or both"
+    fail Refusal { message: "not merged: {display.clash_count(e.clashes)} ({advice})" }
+  }
+
+  text else fail stopping.error()
+}
+
+fn Editor.merge(edit self, choice: Choice?) -> Text {
+  file = @file_to_merge() else return "nothing to merge\n"
+  if @session.edits.is_empty() {
+    @session = Session.new(@session.began, file)
+    @recorder.restart(@document, @session)
+  } else {
+    text = merged_text(@session, file, choice)
+    @make(Edit { at: 0, deleted: @session.text.size, inserted: text, merged: file })
+  }
+
+  "merged: {display.line_count(@session.text)}\n"
+}
+
 fn Editor.save(edit self, may_overwrite: Bool) -> Text {
   // What's saved is the session's text, and a plain save replaces nothing that the session lacks.
   claim before Document.replace(_, replaced, text) {
@@ -244,7 +278,7 @@ fn Editor.save(edit self, may_overwrite: Bool) -> Text {
   file = @document.read()
   if not may_overwrite and @session.verdict(file) is :in_conflict {
     fail Refusal {
-      message: "not saved: the file has changed since this session began (see diff and overwrite)",
+      message: "not saved: the file has changed since this session began (see diff, merge and overwrite)",
     }
   }
 

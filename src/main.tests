@@ -3,6 +3,7 @@ import server/scenarios {
   CommandResult, HostProcess, becomes_true, read_file, remove_file, run_command, start_command,
   write_file, main_host, power_loss, read_file_bytes, set_disk_fault,
 }
+import codec
 import file_details
 import io
 import sim
@@ -1126,5 +1127,195 @@ test "a document that's named like its own draft isn't removed" with scenarios {
     write_file(name, original)
     expect run_command(name).exit_code == 0
     expect read_file(name) == original
+  })
+}
+
+const shopping = "milk\neggs\ntea\nrice\n"
+const two_edits: List<Str> = ["change 1 oat milk", "append bread"]
+
+fn with_shopping(scene: fn()) {
+  scenarios.run(main, autostart: false, files: [("notes", shopping)], scene)
+}
+
+// Types a command, and returns what it printed to standard output and standard error.
+fn reply_to(running: HostProcess, command: Str) -> Text {
+  (shown, reported) = (running.stdout().size, running.stderr().size)
+  type_line(running, command)
+  "{running.stdout()[shown..].trim_suffix("> ")}{running.stderr()[reported..]}"
+}
+
+test "with the file as it was, there's nothing to merge, and nothing is recorded" with scenarios {
+  scenarios.run(main, autostart: false, files: [("notes", "milk\neggs\n")], () => {
+    (typed, shown) = each(
+      (
+        "append bread\nmerge\nmerge theirs\nhistory\nsave\n",
+        "inserted line 3\nnothing to merge\nnothing to merge\nedit 1:\n  +   3  bread\nsaved 3 lines\n",
+      ),
+      ("merge both\nmerge mine\nhistory\n", "nothing to merge\nnothing to merge\nno edits\n"),
+    )
+    expect jot(typed) == CommandResult { stdout: "notes: 2 lines\n{shown}" }
+    expect side_files().is_empty()
+
+    expect run_command("new", input: "append milk\nmerge\nprint\n") == CommandResult {
+      stdout: "new: new file\ninserted line 1\nnothing to merge\n   1  milk\n{kept}",
+    }
+  })
+}
+
+test "any other word after merge is a usage mistake" with scenarios {
+  scenarios.run(main, autostart: false, files: [("notes", "milk\neggs\n")], () => {
+    expect jot("delete 1\nmerge all\nsave\n") == CommandResult {
+      exit_code: 1,
+      stdout: "notes: 2 lines\ndeleted line 1\n{kept}",
+      stderr: "jot: usage: merge [CHOICE]\n",
+    }
+  })
+}
+
+test "a merge is recovered as one more edit, and counts as the session's start" with scenarios {
+  with_shopping(() => {
+    abandon(two_edits)
+    write_file("notes", "milk\nduck eggs\ntea\n")
+    heading = jot("").stdout.cut_text(", 2 edits: in conflict\n").0
+    expect tasks.sleep(1h) is :woke
+
+    running = start_jot(["resume 1"])
+    expect reply_to(running, "merge") == "merged: 4 lines\n"
+    expect reply_to(running, "merge") == "nothing to merge\n"
+    power_loss()
+    expect read_file("notes") == "milk\nduck eggs\ntea\n"
+    expect jot("history 1\n").stdout == """
+      {heading}, 3 edits: safe to resume
+        saving it would change the file:
+        -   1  milk
+        +   1  oat milk
+        +   4  bread
+      type history, resume or discard, and a session's number
+      edit 1:
+        -   1  milk
+        +   1  oat milk
+      edit 2:
+        +   5  bread
+      edit 3 (merge):
+        -   2  eggs
+        +   2  duck eggs
+        -   4  rice
+
+      """
+
+    expect jot("resume 1\nsave\n").exit_code == 0
+    expect read_file("notes") == "oat milk\nduck eggs\ntea\nbread\n"
+  })
+}
+
+test "a clash is merged only by a choice, and then a plain save succeeds" with scenarios {
+  with_shopping(() => {
+    running = start_jot(two_edits)
+    write_file("notes", "milk\neggs\nrice\njam\n")
+    recorded = read_file_bytes(side_files()[0])
+    expect reply_to(running, "merge")
+      == "jot: not merged: 1 clash (see clashes, then merge mine, theirs or both)\n"
+    expect read_file_bytes(side_files()[0]) == recorded
+
+    (choice, end) = each(("mine", "bread\n"), ("theirs", "jam\n"), ("both", "jam\nbread\n"))
+    expect reply_to(running, "merge {choice}") == "merged: {3 + end.count("\n")} lines\n"
+    if each(true, false) {
+      type_line(running, "save")
+      expect read_file("notes") == "oat milk\neggs\nrice\n{end}"
+    } else {
+      write_file("notes", shopping)
+      expect reply_to(running, "save")
+        == "jot: not saved: the file has changed since this session began "
+          + "(see diff, merge and overwrite)\n"
+      expect read_file("notes") == shopping
+    }
+  })
+}
+
+test "a line that both sides add is taken once, and a removed file isn't merged" with scenarios {
+  with_shopping(() => {
+    running = start_jot(["append bread"])
+    is_removed = each(true, false)
+    if is_removed {
+      remove_file("notes")
+      expect reply_to(running, each("merge", "merge mine")) == "jot: the file has been removed\n"
+    } else {
+      write_file("notes", "figs\n{shopping}bread\n")
+      expect reply_to(running, "merge") == "merged: 6 lines\n"
+    }
+
+    Leaving.quit.end(running)
+    expect recorded_texts() == if is_removed { ["{shopping}bread\n"] } else { [] }
+  })
+}
+
+test "a later merge and a later offer start from the file as it was merged" with scenarios {
+  with_notes(() => {
+    remove_file("notes")
+    running = start_jot(["append mine"])
+    write_file("notes", "theirs\n")
+    for command in ["merge both", "delete 1"] { type_line(running, command) }
+    write_file("notes", "first\ntheirs\n")
+    expect reply_to(running, "merge") == "merged: 2 lines\n"
+    Leaving.quit.end(running)
+    expect recorded_texts() == ["first\nmine\n"]
+
+    write_file("notes", "theirs\n")
+    expect offered()
+      .contains("4 edits: in conflict\n  since it began, the file has changed:\n  -   1  first\n")
+  })
+}
+
+test "with no edits, merge takes the file's text, and there are still none" with scenarios {
+  with_notes(() => {
+    // A crash in the first edit leaves just a starting text.
+    bare = session.Session.new(Clock.now(), copy original.bytes)
+    write_file(".notes.jot-0000000000000001", journal.encode(bare).bytes)
+    write_file("notes", "first\n")
+    is_resumed = each(true, false)
+    running = start_jot([if is_resumed { "resume 1" } else { "discard 1" }])
+    write_file("notes", "theirs\n")
+    if each(true, false) { set_disk_fault(:full, optional: not is_resumed) }
+    expect reply_to(running, "merge") == "merged: 1 line\n"
+    expect reply_to(running, "history") == "no edits\n"
+
+    set_disk_fault(:ok)
+    type_line(running, "append mine")
+    power_loss()
+    expect offered().starts_with("session 1, from TODAY, 1 edit: safe to resume\n")
+    expect recorded_texts() == ["theirs\nmine\n"]
+  })
+}
+
+test "with no edits, a merge leaves no recovery file" with scenarios {
+  with_notes(() => {
+    running = start_jot([])
+    main_host().edit_disk(disk => { disk.failing_changes = [each(0..10)] })
+    type_line(running, "append x")
+    main_host().edit_disk(disk => { disk.failing_changes = [] })
+    if running.stdout().contains("inserted") { type_line(running, "revert") }
+
+    write_file("notes", "theirs\n")
+    type_line(running, "merge")
+    Leaving.quit.end(running)
+    expect recorded_texts().is_empty() and not running.stdout().contains(kept)
+  })
+}
+
+test "a recovery file from before there were merges can be merged" with scenarios {
+  records = codec.from_hex(
+    [
+      "210000000000000034aa14c882f461e76a536d696c6b0a656767730a7465610a726963650a1e98b7c22d6464",
+      "06ffe170fe13000000000000005ed60bc583ad42faa6bbd000496f6174206d696c6b0a0513daa57c10000000",
+      "000000003694059883ad42faa6bbd0174662726561640a0033b46546",
+    ].join("")
+  ) else panic("that isn't hex")
+
+  with_shopping(() => {
+    write_file(".notes.jot-0000000000000001", concat(["jot recovery file 1\n", records]))
+    write_file("notes", "milk\nduck eggs\ntea\n")
+    abandon(["resume 1", "merge"])
+    expect jot("resume 1\nsave\n").exit_code == 0
+    expect read_file("notes") == "oat milk\nduck eggs\ntea\nbread\n"
   })
 }

@@ -177,6 +177,18 @@ fn Recorder.rewrite(edit self, document: Document, work: Session) {
   (@checksum, @has_unsynced_name) = (encoded.checksum, false)
 }
 
+// Goes on with `work` in place of a session that had no edits either. A file is held then only if
+// a first edit failed. It would have the old starting text, and be offered again if it stayed so.
+pub fn Recorder.restart(edit self, document: Document, work: Session) {
+  proved require @belongs_to(document)
+  claim @belongs_to(document) and @keeps_up_with(work)
+
+  // The first edit tries again.
+  if @held is not none {
+    @rewrite(document, work) catch _ {}
+  }
+}
+
 // Whether the file of this name is new and locked, and was given just the journal of `work` and
 // synced.
 spec fn is_ready(name: Str, work: Session) -> Bool {
