@@ -10,6 +10,7 @@ pub type Command =
   | delete(Range)
   | diff
   | merge(Choice?)
+  | clashes
   | save
   | overwrite
   | revert
@@ -28,6 +29,7 @@ table Verb  | letter: Str? | operands: Str | purpose: Str {
   delete    | "d"          | "LINES"       | "delete lines"
   diff      | none         | ""            | "show how the text differs from the file"
   merge     | none         | "[CHOICE]"    | "bring the file's changes into the text"
+  clashes   | none         | ""            | "show where the file's changes clash with yours"
   save      | "w"          | ""            | "write the text to the file, unless someone else has changed that"
   overwrite | none         | ""            | "write the text to the file, whatever it holds"
   revert    | none         | ""            | "throw away this session's edits, and read the file again"
@@ -82,7 +84,7 @@ spec fn spells(typed: [u8], command: Command) -> Bool {
     :resume(number) => word is "resume" and spells_number(operands.trim(), number)
     :discard(number) => word is "discard" and spells_number(operands.trim(), number)
     :quit => word is "quit" | "q"
-    :print(_) | :diff | :sessions | :history(_) | :help => true
+    :print(_) | :diff | :clashes | :sessions | :history(_) | :help => true
   }
 }
 
@@ -108,6 +110,7 @@ fn parse_operands(verb: Verb, operands: [u8]) -> Command? {
     :diff => alone(:diff, operands)
     :merge if operands.trim().is_empty() => :merge(none)
     :merge => :merge(try Choice.all.first_where(choice => operands.trim() == choice.name.bytes))
+    :clashes => alone(:clashes, operands)
     :save => alone(:save, operands)
     :overwrite => alone(:overwrite, operands)
     :revert => alone(:revert, operands)

@@ -2,6 +2,7 @@
 import cores
 import diff
 import ./lines
+import ./merge
 import ./session { Session }
 import ./stopping
 
@@ -57,13 +58,36 @@ fn differing_lines(before: [u8], after: [u8], lines_above: Size) -> Text {
   shown
 }
 
-// This and `history` can take seconds, so they're worked out where a signal can stop them.
+// This, `history` and `clashes` can take seconds, so they're worked out where a signal can stop
+// them.
 pub fn differences(before: [u8], after: [u8]) -> Text {
   cores.compute(() => differing_lines(before, after, 0)) else fail stopping.error()
 }
 
 pub fn history(work: Session) -> Text {
   cores.compute(() => each_edit(work)) else fail stopping.error()
+}
+
+pub fn clashes(work: Session, file: [u8]) -> Text {
+  cores.compute(() => each_clash(work, file)) else fail stopping.error()
+}
+
+// Shows all of the file's lines at each clash and then all of mine, even those that both have.
+fn each_clash(work: Session, file: [u8]) -> Text {
+  var shown = "", number = 0, theirs_above = 0, mine_above = 0
+  for part in merge.parts(work.base() else [], work.text, file) {
+    if part.is_clash() {
+      number += 1
+      shown.add("clash {number}:\n")
+      shown.add(differing_lines(part.theirs, [], theirs_above))
+      shown.add(differing_lines([], part.mine, mine_above))
+    }
+
+    theirs_above += lines.count(part.theirs)
+    mine_above += lines.count(part.mine)
+  }
+
+  shown
 }
 
 // Shows the lines that each edit deleted and inserted, as they were numbered at the time.

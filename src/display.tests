@@ -33,8 +33,23 @@ test "history marks a merge, even one that changed no line" {
   expect history(work) == "edit 1 (merge):\n  -   2  b\n  +   2  c\nedit 2 (merge):\n"
 }
 
+test "each clash has the file's lines and mine, with their own numbers" {
+  var work = Session.new(Moment.epoch(), copy "a\nb\nc\nd\n".bytes)
+  work.apply(Edit { at: 0, deleted: 8, inserted: copy "b\nc\nD\n".bytes })
+  expect clashes(work, "x\r\ny\nb\nc\nz") == """
+    clash 1:
+      -   1  x\\x0d
+      -   2  y
+    clash 2:
+      -   5  z (no line ending)
+      +   3  D
+
+    """
+}
+
 test "work that may take long gives up once it's canceled" {
   stopped = stopping.error()
   expect tasks.limit_waits(0s, () => differences("a\n", "b\n")) fails stopped
   expect tasks.limit_waits(0s, () => history(Session.new(Clock.now(), none))) fails stopped
+  expect tasks.limit_waits(0s, () => clashes(Session.new(Clock.now(), none), "a\n")) fails stopped
 }

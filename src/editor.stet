@@ -111,7 +111,14 @@ pub fn Editor.run(edit self, command: Command) -> Text {
 
   // Nothing else touches the session, but for a merge, a save, a revert or a resume that succeeds.
   claim if fails
-      or command is :print(_) | :diff | :sessions | :history(_) | :discard(_) | :help | :quit {
+      or command is :print(_)
+        | :diff
+        | :clashes
+        | :sessions
+        | :history(_)
+        | :discard(_)
+        | :help
+        | :quit {
     @session == old @session
   }
 
@@ -153,6 +160,7 @@ pub fn Editor.run(edit self, command: Command) -> Text {
     :delete(range) => @delete(range)
     :diff => @diff()
     :merge(choice) => @merge(choice)
+    :clashes => @clashes()
     :save => @save(may_overwrite: false)
     :overwrite => @save(may_overwrite: true)
     :revert => @revert()
@@ -258,6 +266,11 @@ fn Editor.merge(edit self, choice: Choice?) -> Text {
   }
 
   "merged: {display.line_count(@session.text)}\n"
+}
+
+fn Editor.clashes(self) -> Text {
+  shown = if @file_to_merge() is some(file) { display.clashes(@session, file) } else { "" }
+  if shown.is_empty() { "no clashes\n" } else { shown }
 }
 
 fn Editor.save(edit self, may_overwrite: Bool) -> Text {

@@ -1148,16 +1148,17 @@ test "with the file as it was, there's nothing to merge, and nothing is recorded
   scenarios.run(main, autostart: false, files: [("notes", "milk\neggs\n")], () => {
     (typed, shown) = each(
       (
-        "append bread\nmerge\nmerge theirs\nhistory\nsave\n",
-        "inserted line 3\nnothing to merge\nnothing to merge\nedit 1:\n  +   3  bread\nsaved 3 lines\n",
+        "append bread\nclashes\nmerge\nmerge theirs\nhistory\nsave\n",
+        "inserted line 3\nno clashes\nnothing to merge\nnothing to merge\n"
+          + "edit 1:\n  +   3  bread\nsaved 3 lines\n",
       ),
       ("merge both\nmerge mine\nhistory\n", "nothing to merge\nnothing to merge\nno edits\n"),
     )
     expect jot(typed) == CommandResult { stdout: "notes: 2 lines\n{shown}" }
     expect side_files().is_empty()
 
-    expect run_command("new", input: "append milk\nmerge\nprint\n") == CommandResult {
-      stdout: "new: new file\ninserted line 1\nnothing to merge\n   1  milk\n{kept}",
+    expect run_command("new", input: "append milk\nmerge\nclashes\nprint\n") == CommandResult {
+      stdout: "new: new file\ninserted line 1\nnothing to merge\nno clashes\n   1  milk\n{kept}",
     }
   })
 }
@@ -1215,6 +1216,7 @@ test "a clash is merged only by a choice, and then a plain save succeeds" with s
     recorded = read_file_bytes(side_files()[0])
     expect reply_to(running, "merge")
       == "jot: not merged: 1 clash (see clashes, then merge mine, theirs or both)\n"
+    expect reply_to(running, "clashes") == "clash 1:\n  -   4  jam\n  +   5  bread\n"
     expect read_file_bytes(side_files()[0]) == recorded
 
     (choice, end) = each(("mine", "bread\n"), ("theirs", "jam\n"), ("both", "jam\nbread\n"))
@@ -1232,15 +1234,46 @@ test "a clash is merged only by a choice, and then a plain save succeeds" with s
   })
 }
 
+test "a second session can be merged once the first has been saved" with scenarios {
+  with_shopping(() => {
+    first = start_jot(["append bread"])
+    second = start_jot(["change 4 brown rice", "append bread"])
+    for running in [first, second] { Leaving.quit.end(running) }
+    expect jot("resume 1\nsave\n").exit_code == 0
+
+    ran = jot("resume 1\nclashes\nmerge mine\nsave\n")
+    expect ran.stdout.cut_text("in conflict with the file\n").1 == """
+      clash 1:
+        -   4  rice
+        -   5  bread
+        +   4  brown rice
+        +   5  bread
+      merged: 5 lines
+      saved 5 lines
+
+      """
+    expect read_file("notes") == "milk\neggs\ntea\nbrown rice\nbread\n"
+    expect side_files().is_empty()
+  })
+}
+
+test "help lists merge and clashes" with scenarios {
+  with_notes(() => {
+    expect jot("help\n").stdout.contains(each(" merge [CHOICE] ", " clashes  "))
+  })
+}
+
 test "a line that both sides add is taken once, and a removed file isn't merged" with scenarios {
   with_shopping(() => {
     running = start_jot(["append bread"])
     is_removed = each(true, false)
     if is_removed {
       remove_file("notes")
-      expect reply_to(running, each("merge", "merge mine")) == "jot: the file has been removed\n"
+      expect reply_to(running, each("merge", "merge mine", "clashes"))
+        == "jot: the file has been removed\n"
     } else {
       write_file("notes", "figs\n{shopping}bread\n")
+      expect reply_to(running, "clashes") == "no clashes\n"
       expect reply_to(running, "merge") == "merged: 6 lines\n"
     }
 
