@@ -110,7 +110,9 @@ fn each_edit(work: Session) -> Text {
 
 pub fn line_count(text: [u8]) -> Text { lines.count(text).with_noun("line", "lines") }
 
-pub fn clash_count(count: Size) -> Text { count.with_noun("clash", "clashes") }
+pub fn clash_count(count: Size) -> Text {
+  if count == 0 { "no clashes" } else { count.with_noun("clash", "clashes") }
+}
 
 pub fn line_range(range: lines.Range) -> Text {
   if range.first == range.last { "line {range.first}" } else { "lines {range.first},{range.last}" }

@@ -552,12 +552,14 @@ test "a session is in conflict once the file has changed" with scenarios {
         -   1  one
         -   3  3
         +   2  three
+        merge would find no clashes
       type history, resume or discard, and a session's number
 
       """
 
     remove_file("notes")
     expect offered().contains("in conflict\n  since it began, the file has been removed\n")
+    expect not offered().contains("merge")
     expect read_file("notes") is none
   })
 }
@@ -1177,6 +1179,7 @@ test "a merge is recovered as one more edit, and counts as the session's start" 
   with_shopping(() => {
     abandon(two_edits)
     write_file("notes", "milk\nduck eggs\ntea\n")
+    expect offered().contains("\n  merge would find no clashes\ntype history")
     heading = jot("").stdout.cut_text(", 2 edits: in conflict\n").0
     expect tasks.sleep(1h) is :woke
 
@@ -1254,6 +1257,17 @@ test "a second session can be merged once the first has been saved" with scenari
       """
     expect read_file("notes") == "milk\neggs\ntea\nbrown rice\nbread\n"
     expect side_files().is_empty()
+  })
+}
+
+test "an offer counts the clashes that a merge finds" with scenarios {
+  with_shopping(() => {
+    abandon(two_edits)
+    (file, clashes) = each(("{shopping}jam\n", "1 clash"), ("eggs\ntea\nrice\njam\n", "2 clashes"))
+    write_file("notes", file)
+    ran = jot("resume 1\nmerge\n")
+    expect ran.stdout.contains("\n  merge would find {clashes}\ntype history")
+    expect ran.exit_code == 1 and ran.stderr.starts_with("jot: not merged: {clashes} (see")
   })
 }
 

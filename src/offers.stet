@@ -1,8 +1,12 @@
 // Describes abandoned sessions to the user.
+import cores
 import time
 import ./display
 import ./journal { Replay }
+import ./merge
 import ./recovery { Survey }
+import ./session { Session }
+import ./stopping
 import ./users
 
 fn time_of(moment: Moment) -> Text {
@@ -59,7 +63,17 @@ fn describe(number: Int, replay: Replay, other_owner: Int?, file: [u8]?) -> Text
   }
 
   if verdict is :in_conflict { text.add(outside_changes(work.base(), file)) }
-  text + section("saving it would change the file:", file else [], work.text)
+  text.add(section("saving it would change the file:", file else [], work.text))
+  if verdict is :in_conflict and file is some(now) { text.add(merge_outlook(work, now)) }
+  text
+}
+
+fn merge_outlook(work: Session, file: [u8]) -> Text {
+  clashes = cores.compute(() => {
+    merge.parts(work.base() else [], work.text, file).count(merge.Part.is_clash)
+  }) else fail stopping.error()
+
+  "  merge would find {display.clash_count(clashes)}\n"
 }
 
 fn outside_changes(start: [u8]?, file: [u8]?) -> Text {
