@@ -1133,6 +1133,7 @@ test "a document that's named like its own draft isn't removed" with scenarios {
 }
 
 const shopping = "milk\neggs\ntea\nrice\n"
+const shopping_changed = "milk\nduck eggs\ntea\n"
 const two_edits: List<Str> = ["change 1 oat milk", "append bread"]
 
 fn with_shopping(scene: fn()) {
@@ -1178,7 +1179,7 @@ test "any other word after merge is a usage mistake" with scenarios {
 test "a merge is recovered as one more edit, and counts as the session's start" with scenarios {
   with_shopping(() => {
     abandon(two_edits)
-    write_file("notes", "milk\nduck eggs\ntea\n")
+    write_file("notes", shopping_changed)
     expect offered().contains("\n  merge would find no clashes\ntype history")
     heading = jot("").stdout.cut_text(", 2 edits: in conflict\n").0
     expect tasks.sleep(1h) is :woke
@@ -1187,7 +1188,7 @@ test "a merge is recovered as one more edit, and counts as the session's start" 
     expect reply_to(running, "merge") == "merged: 4 lines\n"
     expect reply_to(running, "merge") == "nothing to merge\n"
     power_loss()
-    expect read_file("notes") == "milk\nduck eggs\ntea\n"
+    expect read_file("notes") == shopping_changed
     expect jot("history 1\n").stdout == """
       {heading}, 3 edits: safe to resume
         saving it would change the file:
@@ -1360,9 +1361,101 @@ test "a recovery file from before there were merges can be merged" with scenario
 
   with_shopping(() => {
     write_file(".notes.jot-0000000000000001", concat(["jot recovery file 1\n", records]))
-    write_file("notes", "milk\nduck eggs\ntea\n")
+    write_file("notes", shopping_changed)
     abandon(["resume 1", "merge"])
     expect jot("resume 1\nsave\n").exit_code == 0
     expect read_file("notes") == "oat milk\nduck eggs\ntea\nbread\n"
+  })
+}
+
+// Checks that the session of `two_edits` has all of its merge with `shopping_changed`, or none.
+fn expect_merge_whole_or_absent(is_acknowledged: Bool) {
+  expect read_file("notes") == shopping_changed
+  ran = jot("resume 1\nhistory\nmerge\nsave\n")
+  expect ran.exit_code == 0
+  expect ran.stdout.contains("edit 1:\n  -   1  milk\n  +   1  oat milk\nedit 2:\n  +   5  bread\n")
+
+  is_there = ran.stdout.contains("edit 3 (merge):\n")
+  expect is_there or not is_acknowledged
+  expect ran.stdout.contains(
+    if is_there { "3 edits: safe to resume" } else { "2 edits: in conflict" }
+  )
+  expect ran.stdout.contains("nothing to merge") == is_there
+  expect read_file("notes") == "oat milk\nduck eggs\ntea\nbread\n"
+}
+
+test "whatever fails, a merge is there whole or not at all, after the earlier edits"
+    with scenarios {
+  with_shopping(() => {
+    abandon(two_edits)
+    write_file("notes", shopping_changed)
+    ran = simulate(() => jot("resume 1\nmerge\n"))
+    if each(true, false) { power_loss() }
+    expect_merge_whole_or_absent(ran.stdout.contains("merged: 4 lines"))
+  })
+}
+
+test "a merge that can't be recorded isn't made" with scenarios {
+  with_shopping(() => {
+    running = start_jot(two_edits)
+    write_file("notes", "{"long".repeat(2000)}\n{shopping}")
+    set_disk_fault(each(scenarios.DiskFault.full, scenarios.DiskFault.error))
+    expect reply_to(running, "merge").starts_with("jot: not edited, since it couldn't be recorded")
+
+    set_disk_fault(:ok)
+    expect reply_to(running, "save").starts_with("jot: not saved: the file has changed")
+    expect reply_to(running, "print 1") == "   1  oat milk\n"
+    Leaving.quit.end(running)
+    write_file("notes", shopping_changed)
+    expect offered().contains("2 edits: in conflict")
+    expect_merge_whole_or_absent(false)
+  })
+}
+
+test "a signal at any point in a merge leaves it whole or absent" with scenarios {
+  with_shopping(() => {
+    running = start_command("notes")
+    running.type_text("{two_edits.join("\n")}\n")
+    expect becomes_true(1m, () => running.stdout().contains("inserted"))
+    write_file("notes", shopping_changed)
+    if each(true, false) { remove_file(side_files()[0]) }
+
+    operation = each(1..=70)
+    (exit_code, was_signaled) = sim.pause_at_file_operation(
+      operation,
+      1s,
+      () => {
+        running.type_text("merge\n")
+        running.close_input()
+        running.wait_for_exit(1m)
+      },
+      _ => running.signal(:term),
+    )
+
+    if operation == 70 { expect was_signaled is none }  // So no operation was left out.
+    expect exit_code == if was_signaled is none { 0 } else { 143 }
+    expect running.stderr() == ""
+    power_loss()
+    expect_merge_whole_or_absent(running.stdout().contains("merged: 4 lines"))
+  })
+}
+
+test "another editor can save at any point in a merge, and no line is lost" with scenarios {
+  with_notes(() => {
+    abandon(["insert 1 mine"])
+    write_file("notes", "{original}theirs\n")
+    operation = each(1..=130)
+    (merging, other) = sim.pause_at_file_operation(
+      operation,
+      10s,
+      () => jot("resume 1\nmerge\nsave\n"),
+      _ => jot("append other\nsave\n"),
+    )
+
+    if operation == 130 { expect other is none }  // So no operation was left out.
+    expect merging.exit_code == 0 or merging.stderr.contains("changed")
+    saved = (read_file("notes") else "").lines()
+    expect saved.has("theirs") and is_kept("mine") and saved.has("mine") == (merging.exit_code == 0)
+    expect saved.has("other") == (other?.exit_code == 0)
   })
 }
