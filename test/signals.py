@@ -172,6 +172,33 @@ def during_long_work():
     editor.expect_bread_kept()
 
 
+def during_large_merges(delay):
+    """Each text is a million lines, and the third merge has to compare ones that are unalike."""
+    editor = Editor(has_terminal=False)
+    rng = random.Random(1)
+    texts = ["".join(f"{rng.randrange(1000)}\n" for _ in range(1_000_000)) for _ in range(2)]
+    for text in [texts[0], f"top\n{texts[0]}"]:
+        editor.document.write_text(text)
+        editor.type(b"merge both\n")
+        read_until(editor.output, b"merged: ")
+
+    [recovery_file] = editor.document.parent.glob(".list.jot-*")
+    recovery_file.unlink()
+    editor.document.write_text(texts[1])
+    editor.type(b"merge both\n")
+    time.sleep(delay)
+    editor.process.terminate()
+    editor.expect_end_by(SIGTERM)
+
+    subprocess.run(
+        [PROGRAM, editor.document],
+        input=b"resume 1\nmerge both\nsave\n",
+        stdout=subprocess.DEVNULL,
+        check=True,
+    )
+    assert editor.document.read_text() == f"{texts[1]}bread\n"
+
+
 def edits_cannot_be_kept(is_stalled):
     editor = Editor(has_terminal=False)
     shutil.rmtree(editor.document.parent)
@@ -206,6 +233,8 @@ for number in SIGNALS:
 for _ in range(20):
     terminal_closes_at_once()
 during_long_work()
+for delay in [0.05, 0.5]:
+    during_large_merges(delay)
 edits_cannot_be_kept(is_stalled=False)
 edits_cannot_be_kept(is_stalled=True)
 under_nohup()
