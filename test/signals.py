@@ -190,13 +190,10 @@ def during_large_merges(delay):
     editor.process.terminate()
     editor.expect_end_by(SIGTERM)
 
-    subprocess.run(
-        [PROGRAM, editor.document],
-        input=b"resume 1\nmerge both\nsave\n",
-        stdout=subprocess.DEVNULL,
-        check=True,
-    )
-    assert editor.document.read_text() == f"{texts[1]}bread\n"
+    editor.document.write_text(f"top\n{texts[0]}")
+    commands = b"resume 1\nmerge both\nsave\n"
+    subprocess.run([PROGRAM, editor.document], input=commands, capture_output=True, check=True)
+    assert editor.document.read_text() == f"top\n{texts[0]}bread\n"
 
 
 def edits_cannot_be_kept(is_stalled):
