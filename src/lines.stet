@@ -29,7 +29,7 @@ pub spec fn number_of_lines(text: [u8]) -> Int {
 }
 
 // CR LF if the first line ends with that, or else LF.
-spec fn ending_of(text: [u8]) -> [u8] {
+pub spec fn ending_of(text: [u8]) -> [u8] {
   is_crlf = any at in 1..text.size {
     text[at - 1] == '\r' and text[at] == '\n' and not text[..at].has('\n')
   }
@@ -111,8 +111,28 @@ pub fn line_ending(text: [u8]) -> Str {
 
 // Adds lines to the end of a text, and finishes its last line if any come after that.
 pub fn extend(edit text: List<u8>, more: [u8], ending: [u8]) {
+  proved require is_ending(ending)
+  claim ended_lines(text, ending) == ended_lines(old text, ending) + ended_lines(more, ending)
+
+  proof ended_lines_join(if more.is_empty() { text } else { ended(text, ending) }, more, ending)
   if has_unfinished_line(text) and not more.is_empty() { text.extend(ending) }
   text.extend(more)
+}
+
+// Returns the lines from one offset to another, neither of which is inside a line.
+pub fn between(text: [u8], from: Size, to: Size) -> [u8] {
+  require from <= to <= text.size
+  require from == text.size or not has_unfinished_line(text[..from])
+  claim every ending: [u8] {
+    if is_ending(ending) {
+      ended_lines(text[..to], ending)
+        == ended_lines(text[..from], ending) + ended_lines(result, ending)
+    }
+  } by {
+    ended_lines_join(text[..from], text[from..to], ending)
+  }
+
+  text[from..to]
 }
 
 pub fn slice(text: [u8], range: Range) -> [u8] {

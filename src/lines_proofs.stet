@@ -82,3 +82,23 @@ pub proof fn inserting_finishes_the_last_line(text: [u8], line: [u8], change: Ed
   lists_join(text + ending_of(text), line + ending_of(text))
   prove edited(text, change) == (text + ending_of(text)) + (line + ending_of(text))
 }
+
+pub spec fn is_ending(ending: [u8]) -> Bool { ending == ['\n'] or ending == ['\r', '\n'] }
+
+spec fn ended(text: [u8], ending: [u8]) -> [u8] {
+  if is_finished(text) { text } else { text + ending }
+}
+
+// The lines of a text, once a last one that has no ending has been given this one.
+pub spec fn ended_lines(text: [u8], ending: [u8]) -> [[u8]] { listed(ended(text, ending)) }
+
+proof fn ended_lines_join(above: [u8], below: [u8], ending: [u8]) {
+  require is_ending(ending), is_finished(above) or below.is_empty()
+  claim ended_lines(above + below, ending)
+    == ended_lines(above, ending) + ended_lines(below, ending)
+
+  if not below.is_empty() {
+    lists_join(above, ended(below, ending))
+    prove ended(above + below, ending) == above + ended(below, ending)
+  }
+}
