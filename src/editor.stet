@@ -99,6 +99,7 @@ pub fn Editor.run(edit self, command: Command) -> Text {
   claim if succeeds and command is :append(_) | :insert(_, _) | :change(_, _) | :delete(_) {
     @session.edits.last() is some(change)
       and asks_for(command, old @session.text, change)
+      and change.merged is none
       and @session.follows(old @session, change)
       and Recorder.record(change: change) returned _
       and @recorder.has_recorded(@session)
@@ -145,7 +146,14 @@ pub fn Editor.run(edit self, command: Command) -> Text {
   }
 
   // A recovery file that's held is replaced only with this editor's own session.
-  claim before Recorder.rewrite(_, _, work) { work == old @session or command is :resume(_) }
+  claim before Recorder.rewrite(_, _, work) {
+    work == old @session
+      or command is :resume(_)
+      or (command is :merge(_) and (old @session).edits.is_empty() and work.edits.is_empty())
+  }
+
+  claim before Editor.merge(_, choice) { command is :merge(typed) and typed == choice }
+  claim if succeeds and command is :merge(_) { Editor.merge returned _ }
 
   claim if succeeds and command is :quit { Recorder.repair(work: @session) returned _ }
   claim before Editor.save(_, may_overwrite) { may_overwrite == (command is :overwrite) }
@@ -226,6 +234,8 @@ fn Editor.make(edit self, change: Edit) {
     @session == old @session
   }
 
+  claim if succeeds and change.merged is some(file) { @session.base() == file }
+
   @recorder.record(@document, @session, change) catch e {
     fail Refusal { message: "not edited, since it couldn't be recorded: {e.unquoted()}" }
   }
@@ -246,7 +256,16 @@ fn Editor.file_to_merge(self) -> List<u8>? {
   file
 }
 
+// Whether `text` is the merge of the session with the file, and no clash was settled unasked.
+spec fn is_merge_of(text: [u8], work: Session, file: [u8], choice: Choice?) -> Bool {
+  parts = merge.parts(work.base() else [], work.text, file)
+  merge.is_merge(text, parts, choice, lines.ending_of(work.text))
+    and (choice is not none or not parts.any(part => merge.is_contested(part)))
+}
+
 fn merged_text(work: Session, file: [u8], choice: Choice?) -> List<u8> {
+  claim if succeeds { is_merge_of(result, work, file, choice) }
+
   text = cores.compute(() => merge.text(work.base() else [], work.text, file, choice)) catch e {
     advice = "see clashes, then merge mine, theirs or both"
     fail Refusal { message: "not merged: {display.clash_count(e.clashes)} ({advice})" }
@@ -256,6 +275,28 @@ fn merged_text(work: Session, file: [u8], choice: Choice?) -> List<u8> {
 }
 
 fn Editor.merge(edit self, choice: Choice?) -> Text {
+  claim if fails { @session == old @session }
+  claim @session.began == (old @session).began
+
+  // The session then counts as having started from the file as it was read.
+  claim if succeeds { last Document.read returned file and @session.base() == file }
+
+  claim if succeeds {
+    if @session.base() == (old @session).base() {
+      @session == old @session and Recorder.record never called
+    } else if (old @session).edits.is_empty() {
+      @session.edits.is_empty()
+    } else {
+      // It's one edit, after all of the earlier ones, and is made only once it has been recorded.
+      @session.edits.last() is some(change)
+        and @session.follows(old @session, change)
+        and Recorder.record(change: change) returned _
+        and @recorder.has_recorded(@session)
+        and change.merged is some(file)
+        and is_merge_of(@session.text, old @session, file, choice)
+    }
+  }
+
   file = @file_to_merge() else return "nothing to merge\n"
   if @session.edits.is_empty() {
     @session = Session.new(@session.began, file)

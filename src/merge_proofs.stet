@@ -9,7 +9,7 @@ pub spec fn make_up(all: [Part], start: [u8], mine: [u8], theirs: [u8], ending: 
 }
 
 // Whether no one version of the part has what each side did to it.
-spec fn is_contested(part: Part) -> Bool {
+pub spec fn is_contested(part: Part) -> Bool {
   not (part.mine == part.theirs or part.start == part.mine or part.start == part.theirs)
 }
 

@@ -36,6 +36,7 @@ pub type Session {
 
 pub fn Session.new(began: Moment, take start: List<u8>?) -> Session {
   claim result.began == began and result.start == old start and result.edits.is_empty()
+  claim result.base() == old start
 
   text = copy start else []
   Session { began, start, edits: [], text }
@@ -54,6 +55,8 @@ pub spec fn Session.includes(self, earlier: Session) -> Bool {
 pub fn Session.apply(edit self, take change: Edit) {
   require change.fits(@text.size)
   claim @follows(old self, old change)
+  claim @base()
+    == if (old change).merged is some(file) { some(file[..]) } else { (old self).base() }
 
   @text.replace_range(change.at, change.at + change.deleted, change.inserted)
   @edits.push(change)
