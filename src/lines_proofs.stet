@@ -97,8 +97,5 @@ proof fn ended_lines_join(above: [u8], below: [u8], ending: [u8]) {
   claim ended_lines(above + below, ending)
     == ended_lines(above, ending) + ended_lines(below, ending)
 
-  if not below.is_empty() {
-    lists_join(above, ended(below, ending))
-    prove ended(above + below, ending) == above + ended(below, ending)
-  }
+  if not below.is_empty() { lists_join(above, ended(below, ending)) }
 }

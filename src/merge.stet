@@ -17,7 +17,6 @@ pub fn parts(start: [u8], mine: [u8], theirs: [u8]) -> List<Part> {
 
   var found = List<Part>(), from = Cut { start: 0, mine: 0, theirs: 0 }
   for to in alignment.cuts(start, mine, theirs) {
-    invariant from.start <= start.size and from.mine <= mine.size and from.theirs <= theirs.size
     invariant make_up(
       found,
       start[..from.start],
