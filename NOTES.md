@@ -10,7 +10,7 @@
    kill or a power cut.
 2. My document doesn't change until I save.
 3. A session is thrown away without my asking only if its text is exactly what's in the saved file.
-4. A plain save never overwrites changes that someone else made to the file, unless I've merged them.
+4. A plain save never overwrites changes that someone else made to the file, until I've merged them.
 5. A session that's open in another editor is left alone.
 6. An edit changes only the lines that I named.
 7. However jot ends, short of being killed outright, it first makes sure that my acknowledged edits
@@ -23,8 +23,9 @@
 ## Other rules that a user would notice
 - A session is in conflict even if the file has changed only on other lines, until I `merge`. Its
   offer ends with how many clashes that would find, unless the file has been removed.
-- A merge is one edit. The session keeps its time and its history, but from then on counts as having
-  started from the file as it was merged.
+- After a merge, the session keeps its time, and `history` shows my earlier edits as before. The
+  merge is listed after them even if it changed no line. One that can't be recorded is refused in
+  the same words as any edit.
 - If I have no edits, `merge` takes the file's text, and I still have none. Edits that cancel out
   are still edits.
 - If the file is still what the session started from, there's nothing to merge. Otherwise, if it has

@@ -34,7 +34,7 @@ Now close the terminal, and open another:
 |-|-|-|
 | already saved | is exactly the session's text | it's discarded for you |
 | safe to resume | is exactly what the session started from | `resume` it and `save` |
-| in conflict | is anything else | you're shown the file's own changes too, and only `overwrite` saves it |
+| in conflict | is anything else | you're shown the file's own changes too, to `merge` or `overwrite` |
 
 Another user's session is offered too, if you can read it, and its heading names them, as in
 `1 edit, by user nobody: safe to resume`. Resuming it makes a private copy for you, and leaves
@@ -51,6 +51,8 @@ LINES is a line's number, or a range such as `2,5`.
 | `change LINES TEXT`, `c` | replaces lines with one line |
 | `delete LINES`, `d` | deletes lines |
 | `diff` | shows how the text differs from the file |
+| `merge [CHOICE]` | brings the file's changes into the text. CHOICE is `mine`, `theirs` or `both` |
+| `clashes` | shows where the file's changes clash with yours |
 | `save`, `w` | writes the file, unless someone else has changed it |
 | `overwrite` | writes the file, whatever it holds |
 | `revert` | throws away this session's edits, and reads the file again |
@@ -67,7 +69,34 @@ On SIGHUP, SIGINT (Ctrl-C), SIGTERM, SIGQUIT or SIGXCPU, jot makes sure of its r
 then ends by that signal within five seconds. It doesn't save, or carry out a half-typed line. If
 the edits can't be kept, it says so and ends anyway. Under `nohup`, a hangup is ignored.
 
+## Merging
+`merge` compares your text and the file each with the session's starting text, as `diff` does, and
+takes the changes of both. It doesn't write the file. It's one more edit, and the session then
+counts as having started from the file as it was merged, so a plain `save` works.
+
+Changes with no untouched line between them form a group. One that reads the same on both sides is
+taken once. Any other is a clash if the two sides take out the same line, put in an equal line or
+both only add lines at the same place, or if one adds lines inside a run that the other takes out.
+
+    > merge
+    jot: not merged: 1 clash (see clashes, then merge mine, theirs or both)
+    > clashes
+    clash 1:
+      -   4  jam
+      +   5  bread
+    > merge both
+    merged: 5 lines
+
+The lines marked `-` are the file's, and those marked `+` are yours. `merge mine` and `merge theirs`
+settle every clash with one side's lines, and `merge both` keeps the file's and then yours.
+
 ## Limits
+- Repeated or moved lines can be matched in several ways, and a merge may not pick the one that you
+  meant. If each side takes out one of two equal lines, both may go, and a line that both sides move
+  may come twice. So look at `diff` after a merge, before you save.
+- Each merge adds about twice the document's size to the recovery file and to jot's memory, until
+  you save. That's more to write again after a signal, if the recovery file has been removed.
+- A jot from before `merge` takes any edit that this one has recorded for damage. It keeps the file.
 - If a recovery file is removed, it's written again at the next edit or on leaving. Until then,
   SIGKILL or a power cut still loses the edits. So does a signal that isn't listed above, a disk too
   slow for the five seconds, or a second Ctrl-C before jot has been able to act on the first.
@@ -94,8 +123,8 @@ that no other program changes a file between a check and the next call.
 
 **Your document changes only when you save.**
 - It's replaced only while a `save` or `overwrite` that you typed is carried out, and only with the
-  session's text. `save` asks to replace it only if it held the session's starting text or its
-  current one.
+  session's text. `save` asks to replace it only if it held the session's current text or its
+  starting one, which after a merge is the file as it was merged.
 - Apart from that, jot creates, renames and removes only files that are named as this document's
   drafts and recovery files, and the document's own name is never one of those. It renames over no
   file but the recovery file that it holds, and never clears a recovery file away as a draft.
@@ -119,7 +148,25 @@ that no other program changes a file between a check and the next call.
 - Every other line stays as it was, except that a last line with no ending gets one when a line is
   added after it.
 
+**A merge loses no change and invents no line.**
+- The starting text, yours and the file are cut into matching parts, which have all of their lines
+  in order. For each part, the merged text has the lines of the side that changed it, once if both
+  did so alike. If they changed it differently, it has the lines that you chose, and with no choice
+  nothing is merged. It has no other line. Where the cuts fall, and so what counts as a clash, is
+  only tested.
+- Wherever they fall, each merged line is one of yours or the file's, and a line that the starting
+  text lacks is dropped only if you chose the other side. Here a last line with no ending counts as
+  having the usual one.
+- If you have edits, a merge is one more, with the new text and the file as it was just read. So all
+  that's said above of recovering an edit holds for it. If you have none, you get the file's text
+  and still have none. The session keeps its time.
+- A merge that fails or finds the file unchanged leaves the session as it was. So does `clashes`.
+
 ## What's only tested
+- How a merge finds changes, groups and clashes, which is compared with a model of the rules above.
+  That it leaves a last line without an ending if none follows. That a valid `merge` is carried out.
+- That a merge is whole or absent after a kill, a power cut, a failing disk or a signal, which are
+  simulated at each file operation.
 - That edits survive a kill, a hangup, a power cut and a full or failing disk. Those are simulated
   at each file operation, and the kill and the hangup are also tried for real. That the folder which
   is synced is the document's.
@@ -144,7 +191,8 @@ that no other program changes a file between a check and the next call.
 - That a line which the terminal has cut is refused, and that editing goes on if Ctrl-D is refused.
 - Splitting the input into lines, understanding every valid command, and all that's displayed.
 
-That an edit lies within the text is checked on every call.
+That an edit lies within the text is checked on every call. So is that a merge's cuts are in order,
+between lines, and reach the end of each text.
 
 On a document of a million lines (30 MB), an edit takes under 10 ms, and replaying a session of 200
-edits takes under half a second.
+edits takes under half a second. Merging 200 changes on each side takes about half a second.
