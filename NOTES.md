@@ -1,9 +1,10 @@
 # Notes
 
 ## Open questions
-- Is a last line with no ending equal to the same line with one, when both sides of a merge put it
-  in? jot says no, as `diff` does. So if I append `bread` while the file's last line becomes `brown
-  rice` and an unfinished `bread`, there's no clash, and the merged text has `bread` twice.
+- May `export` replace the document itself, or a recovery file? The ticket says that a file that's
+  there is replaced, but that would break rules 1 to 5 and 8. So jot refuses the document by any
+  path, even if it's missing or unedited, and any name that has the form of a recovery file's or its
+  draft's, whichever document that's for.
 
 ## Rules that must always hold
 1. Once the editor has acknowledged my edit, I can get it back, in the order I made it, even after a
@@ -19,6 +20,8 @@
 9. A merge loses no change, mine or the file's, except at a clash where I chose the other side, and
    it invents no line.
 10. After a crash, a merge is there whole or not at all, and my earlier edits are there either way.
+11. Once an export is acknowledged, NAME holds exactly my text, even after a power cut.
+12. An export that fails or is cut short never leaves NAME half written.
 
 ## Other rules that a user would notice
 - A session is in conflict even if the file has changed only on other lines, until I `merge`. Its
@@ -32,6 +35,10 @@
   been removed, `merge` and `clashes` fail.
 - In a merge, lines that one side adds just above or below a run that the other replaces stay above
   or below the replacement. A line with no ending gets the one that my text uses, if a line follows.
+- When a merge asks whether both sides put in an equal line, a last line with no ending equals that
+  line with LF or with CR LF. Everywhere else, lines whose endings differ aren't equal.
+- An export is neither a save nor an edit. It replaces NAME by a rename, so NAME's folder has to be
+  readable and writable, and other hard links keep the old text, even if one is the document.
 - A missing file doesn't equal an empty text, so a session whose text is empty is then kept.
 - The recovery file for notes.txt is `.notes.txt.jot-ID`, and only its owner can read it. It's made
   at the first edit, so a folder that can't be written allows looking but not editing.
