@@ -53,13 +53,23 @@ fn lines_added(side: Side, group: [Change]) -> List<[u8]> {
   group.filter(change => change.side == side).flat_map(change => change.added)
 }
 
+// Whether the last of `added` has no ending, and `others` has that line with one.
+fn is_finished_in(added: [[u8]], others: [[u8]]) -> Bool {
+  last = added.last() else return false
+  not last.ends_with("\n")
+    and others.any(line => line.strip_prefix(last) is some(rest) and rest is "\n" | "\r\n")
+}
+
 fn has_clash(group: [Change]) -> Bool {
   // A side's own changes lie apart, so two that collide are from different sides.
   for index in 1..group.size {
     if group[index - 1].collides_with(group[index]) { return true }
   }
 
-  Set.of(lines_added(:mine, group)).has_any(Set.of(lines_added(:theirs, group)))
+  (mine, theirs) = (lines_added(:mine, group), lines_added(:theirs, group))
+  Set.of(mine).has_any(Set.of(theirs))
+    or is_finished_in(mine, theirs)
+    or is_finished_in(theirs, mine)
 }
 
 // Returns the cut at `to` in the starting text, given all of the changes on the way there.

@@ -18,9 +18,19 @@ test "a line with no ending gets the usual one only if a line follows it" {
   expect merged("a\nb\n", "a\n", "a\nB", :both) == "a\nB"
 }
 
-test "lines that differ only in their endings aren't equal, as in diff" {
+test "a last line with no ending clashes with that line with one" {
+  end = each("\n", "\r\n")
+  (start, finished, unfinished) = ("rice{end}", "rice{end}bread{end}", "brown rice{end}bread")
+  (mine, theirs) = if each(true, false) { (finished, unfinished) } else { (unfinished, finished) }
+  expect merged(start, mine, theirs) fails Unsettled { clashes: 1 }
+  expect merged(start, mine, theirs, :mine) == mine
+  expect merged(start, mine, theirs, :theirs) == theirs
+}
+
+test "otherwise, lines that differ only at their ends aren't equal, as in diff" {
   expect merged("a\n", "a\nb\n", "a\nb") fails Unsettled { clashes: 1 }
-  expect merged("a\n", "a\nb\n", "A\nb") == "A\nb\nb\n"
+  expect merged("a\n", "a\nb\n", "A\nb\r\n") == "A\nb\r\nb\n"
+  expect merged("a\n", "a\nbc\n", "A\nb") == "A\nb\nbc\n"
 }
 
 test "a text with any bytes is merged by lines" {
@@ -46,10 +56,14 @@ data Slot { addition: Addition, is_removed: Bool }
 
 data Hunk { from: Int, to: Int, added: List<Text> }
 
-fn hunks_of(slots: [Slot]) -> List<Hunk> {
+fn hunks_of(slots: [Slot], is_unfinished: Bool) -> List<Hunk> {
   var hunks = List<Hunk>(), open = Hunk { from: 0, to: 0, added: [] }
   for at, slot in slots {
     open.added += slot.addition.added
+    if is_unfinished and at == slots.size - 1 {
+      if open.added.pop() is some(line) { open.added.push(line.trim_suffix("\n")) }
+    }
+
     if slot.is_removed and at < slots.size - 1 {
       open.to = at + 1
     } else {
@@ -65,12 +79,20 @@ fn Hunk.removes(self, line: Int) -> Bool { @from <= line < @to }
 fn Hunk.only_adds(self) -> Bool { @from == @to }
 fn Hunk.adds_inside(self, other: Hunk) -> Bool { @only_adds() and other.from < @from < other.to }
 
+fn finished(shown: Str) -> Text {
+  if shown.is_empty() { "" } else { "{shown.trim_suffix("\n")}\n" }
+}
+
+fn joined(above: Str, below: Str) -> Text {
+  if below.is_empty() { above } else { finished(above) + below }
+}
+
 fn Hunk.clashes_with(self, other: Hunk) -> Bool {
   for line in @from..@to {
     if other.removes(line) { return true }
   }
 
-  @added.any(line => other.added.has(line))
+  @added.any(line => other.added.any(theirs => finished(theirs) == finished(line)))
     or (@only_adds() and other.only_adds() and @from == other.from)
     or @adds_inside(other)
     or other.adds_inside(self)
@@ -81,7 +103,7 @@ fn patched(from: Int, to: Int, hunks: [Hunk]) -> Text {
   var shown = ""
   for at in from..=to {
     for hunk in hunks {
-      if hunk.from == at and hunk.only_adds() { shown.add(hunk.added.join("")) }
+      if hunk.from == at and hunk.only_adds() { shown = joined(shown, hunk.added.join("")) }
     }
 
     for hunk in hunks {
@@ -110,7 +132,7 @@ fn model(size: Int, mine: [Hunk], theirs: [Hunk], choice: Choice) -> (Text, List
       shown.add(match choice {
         :mine => my_lines
         :theirs => their_lines
-        :both => their_lines + my_lines
+        :both => joined(their_lines, my_lines)
       })
     } else {
       shown.add(patched(from, to, my_group + their_group))
@@ -123,8 +145,11 @@ fn model(size: Int, mine: [Hunk], theirs: [Hunk], choice: Choice) -> (Text, List
   (shown, clashes)
 }
 
-fn expect_as_modeled(my_slots: [Slot], their_slots: [Slot]) {
-  (size, my_hunks, their_hunks) = (my_slots.size - 1, hunks_of(my_slots), hunks_of(their_slots))
+// `unfinished` says whose last line has no ending, if it's one that they put in.
+fn expect_as_modeled(my_slots: [Slot], their_slots: [Slot], unfinished: Choice?) {
+  size = my_slots.size - 1
+  my_hunks = hunks_of(my_slots, unfinished is some(:mine | :both))
+  their_hunks = hunks_of(their_slots, unfinished is some(:theirs | :both))
   start = patched(0, size, [])
   (mine, theirs) = (patched(0, size, my_hunks), patched(0, size, their_hunks))
   found = parts(start, mine, theirs).filter(Part.is_clash)
@@ -148,10 +173,15 @@ fn sparse(slot: Slot, roll: u8) -> Slot {
   }
 }
 
-test "a merge agrees with the model" (drawn: List<(Slot, u8, Slot, u8)>, last: (Slot, Slot)) {
+test "a merge agrees with the model" (
+  drawn: List<(Slot, u8, Slot, u8)>,
+  last: (Slot, Slot),
+  unfinished: Choice?,
+) {
   expect_as_modeled(
     drawn.map(row => sparse(row.0, row.1)) + [last.0],
     drawn.map(row => sparse(row.2, row.3)) + [last.1],
+    unfinished,
   )
 }
 
@@ -166,8 +196,9 @@ test "every way to change two lines merges as in the model" {
     ])
   }
 
+  unfinished: Choice? = if each(true, false) { each(Choice.all) } else { none }
   for mine in sides {
-    for theirs in sides { expect_as_modeled(mine, theirs) }
+    for theirs in sides { expect_as_modeled(mine, theirs, unfinished) }
   }
 }
 
