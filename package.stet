@@ -4,4 +4,4 @@ stet 55 sha384:26ddffcae810c9e652173bd82c143449b901fbec22662ef3d37be99e9c436ea6b
 limits src/main.stet
   // Recovery files lie beside the document, and no narrower line can name an argument's folder.
   may edit anything
-  only src/document, src/recovery may use files except files.read
+  only src/document, src/export, src/recovery may use files except files.read

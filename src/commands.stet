@@ -13,6 +13,7 @@ pub type Command =
   | clashes
   | save
   | overwrite
+  | export(name: List<u8>)
   | revert
   | sessions
   | history(session: Int?)
@@ -32,6 +33,7 @@ table Verb  | letter: Str? | operands: Str | purpose: Str {
   clashes   | none         | ""            | "show where the file's changes clash with yours"
   save      | "w"          | ""            | "write the text to the file, unless someone else has changed that"
   overwrite | none         | ""            | "write the text to the file, whatever it holds"
+  export    | none         | "NAME"        | "write a copy of the text to another file, whatever that holds"
   revert    | none         | ""            | "throw away this session's edits, and read the file again"
   sessions  | none         | ""            | "look for abandoned sessions again"
   history   | none         | "[SESSION]"   | "show your edits, or an abandoned session's, in order"
@@ -80,6 +82,7 @@ spec fn spells(typed: [u8], command: Command) -> Bool {
     :merge(choice) => word is "merge" and operands.trim() == (choice?.name else "").bytes
     :save => word is "save" | "w"
     :overwrite => word is "overwrite"
+    :export(name) => word is "export" and name == operands.trim() and not name.is_empty()
     :revert => word is "revert"
     :resume(number) => word is "resume" and spells_number(operands.trim(), number)
     :discard(number) => word is "discard" and spells_number(operands.trim(), number)
@@ -113,6 +116,8 @@ fn parse_operands(verb: Verb, operands: [u8]) -> Command? {
     :clashes => alone(:clashes, operands)
     :save => alone(:save, operands)
     :overwrite => alone(:overwrite, operands)
+    :export if operands.trim().is_empty() => none
+    :export => :export(operands.trim())
     :revert => alone(:revert, operands)
     :sessions => alone(:sessions, operands)
     :history if operands.trim().is_empty() => :history(none)

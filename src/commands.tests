@@ -21,6 +21,7 @@ test "mistakes are refused" {
   ) fails :bad_operands("delete LINES")
   expect parse("insert hello") fails :bad_operands("insert LINE TEXT")
   expect parse("merge {each("all", "Mine", "mine both")}") fails :bad_operands("merge [CHOICE]")
+  expect parse(each("export", "export \t ")) fails :bad_operands("export NAME")
   expect parse("quit now") fails :bad_operands("quit")
 }
 

@@ -1,6 +1,6 @@
 // The file that's being edited.
 import file_changes { Snapshot }
-import file_details
+import file_details { metadata_in, metadata_of }
 import io
 import system
 
@@ -26,6 +26,29 @@ pub fn Document.follow_path(edit self) {
   claim @name == old @name and @path.display() == (old @path).display()
 
   @folder = io.Folder.open_to_edit(@path.parent() else ".") catch _ { return }
+}
+
+// Whether saving under one name replaces what has the other. That isn't so of two hard links, but
+// it is of two spellings on a disk that ignores case.
+fn is_same_place(folder: io.Folder, name: Str, other_folder: io.Folder, other_name: Str) -> Bool {
+  if not metadata_of(folder).is_same_file(metadata_of(other_folder)) { return false }
+  if name == other_name { return true }
+
+  (metadata_in(folder, name), metadata_in(folder, other_name)) is (some(file), some(other))
+    and file.is_same_file(other)
+    and file.links == 1
+}
+
+// Whether a file that's saved under this name would take the document's place, even if the document
+// is missing or its folder has been moved.
+pub fn Document.is_at(self, folder: io.Folder, name: Str) -> Bool {
+  if is_same_place(folder, name, @folder, @name) { return true }
+
+  // The document's name may have become a link. If its path leads nowhere, it doesn't lead here.
+  path = file_details.resolve_link(@path) catch _ { return false }
+  parent = io.Folder.open_to_read(path.parent() else ".") catch _ { return false }
+  path.name() is some(last)
+    and is_same_place(folder, name, parent, system.decode_file_name(last.bytes))
 }
 
 // Returns none if the file is missing.

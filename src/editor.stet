@@ -4,6 +4,7 @@ import io
 import ./commands { Command }
 import ./display
 import ./document { Document }
+import ./export
 import ./lines { Range }
 import ./merge { Choice }
 import ./offers
@@ -115,6 +116,7 @@ pub fn Editor.run(edit self, command: Command) -> Text {
       or command is :print(_)
         | :diff
         | :clashes
+        | :export(_)
         | :sessions
         | :history(_)
         | :discard(_)
@@ -171,6 +173,7 @@ pub fn Editor.run(edit self, command: Command) -> Text {
     :clashes => @clashes()
     :save => @save(may_overwrite: false)
     :overwrite => @save(may_overwrite: true)
+    :export(name) => @export(name)
     :revert => @revert()
     :sessions => @list_sessions() else "no abandoned sessions\n"
     :history(none) => display.history(@session)
@@ -344,6 +347,20 @@ fn Editor.save(edit self, may_overwrite: Bool) -> Text {
   }
 
   "saved {display.line_count(@session.text)}\n"
+}
+
+fn Editor.export(self, name: [u8]) -> Text {
+  shown = display.visible(name)
+  export.write(@document, name, @session.text) catch failure {
+    reason: Text = match failure {
+      export.Protected(protected) => protected.reason
+      io.Error(e) => "{e.reason}"
+    }
+
+    fail Refusal { message: "not exported: {shown}: {reason}" }
+  }
+
+  "exported {display.line_count(@session.text)} to {shown}\n"
 }
 
 fn Editor.revert(edit self) -> Text {

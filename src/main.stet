@@ -3,6 +3,7 @@
 // Reads commands from standard input, and passes them to the editor.
 import cli
 import file_changes
+import file_details
 import io
 import net { Net }
 import sockets { Signals }
@@ -12,6 +13,7 @@ import unix { Terminal }
 import ./commands
 import ./document { Document }
 import ./editor { Editor, NotKept, Parting, Refusal }
+import ./export
 import ./output { Output }
 import ./recovery
 import ./stopping
@@ -60,6 +62,8 @@ claim never uses io.Folder.open_to_edit except [Document.locate, Document.follow
 claim never uses io.Folder.create_new except [recovery.new_draft]
 claim never uses io.Folder.rename except [recovery.Recorder.publish]
 claim never uses io.Folder.rename_new except [recovery.Recorder.publish]
+claim never uses io.Folder.save except [export.write_in]
+claim never uses file_details.with_parent except [export.write]
 claim never uses io.File.add except [recovery.Recorder.publish, recovery.Recorder.append]
 claim never uses system.Disk.truncate_and_reopen except [recovery.Recorder.append]
 
@@ -72,6 +76,8 @@ claim never uses files except [
   io.Folder.create_new,
   io.Folder.rename,
   io.Folder.rename_new,
+  io.Folder.save,
+  file_details.with_parent,
   io.File.add,
   io.File.sync,
   io.File.lock,

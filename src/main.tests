@@ -1459,3 +1459,156 @@ test "another editor can save at any point in a merge, and no line is lost" with
     expect saved.has("other") == (other?.exit_code == 0)
   })
 }
+
+test "an export copies the text, and the session goes on as it was" with scenarios {
+  scenarios.run(main, autostart: false, files: [("list", "milk\neggs\n")], () => {
+    expect run_command("list", input: "append bread\nexport draft\nhistory\n") == CommandResult {
+      stdout: "list: 2 lines\ninserted line 3\nexported 3 lines to draft\n"
+        + "edit 1:\n  +   3  bread\n{kept}",
+    }
+
+    expect run_command("draft", input: "print\n")
+      == CommandResult { stdout: "draft: 3 lines\n   1  milk\n   2  eggs\n   3  bread\n" }
+    expect read_file("list") == "milk\neggs\n" and recorded_texts() == ["milk\neggs\nbread\n"]
+    expect run_command("list", input: "help\n").stdout.contains(" export NAME ")
+  })
+}
+
+test "an export replaces a file, whose name starts from where jot was run" with scenarios {
+  scenarios.run(
+    main,
+    autostart: false,
+    files: [("home/list", "milk\neggs\n"), ("old/my list", "tea\nrice\njam\n")],
+    () => {
+      input = "export old/my list\ndelete 1\nexport   old/my list \ndiff\nrevert\n"
+      expect run_command("home/list", input: input) == CommandResult {
+        stdout: """
+          list: 2 lines
+          exported 2 lines to old/my list
+          deleted line 1
+          exported 1 line to old/my list
+            -   1  milk
+          reverted to the file's 2 lines
+
+          """,
+      }
+
+      expect run_command("'old/my list'", input: "print\n")
+        == CommandResult { stdout: "my list: 1 line\n   1  eggs\n" }
+    },
+  )
+}
+
+test "an empty text can be exported" with scenarios {
+  with_notes(() => {
+    expect run_command("new", input: "export empty\nhistory\n")
+      == CommandResult { stdout: "new: new file\nexported 0 lines to empty\nno edits\n" }
+    expect run_command("empty", input: "print\n") == CommandResult { stdout: "empty: 0 lines\n" }
+    expect read_file("new") is none and side_files().is_empty()
+  })
+}
+
+test "a session in conflict can be exported, and is still in conflict" with scenarios {
+  with_notes(() => {
+    running = start_jot(["delete 1"])
+    write_file("notes", "theirs\n")
+    expect reply_to(running, "export draft") == "exported 2 lines to draft\n"
+    expect reply_to(running, "save").starts_with("jot: not saved: the file has changed")
+    expect read_file("draft") == "two\nthree\n" and read_file("notes") == "theirs\n"
+  })
+}
+
+test "an export needs a name and its folder" with scenarios {
+  scenarios.run(main, autostart: false, files: [("list", "milk\neggs\n")], () => {
+    expect run_command("list", input: "export  \n") == CommandResult {
+      exit_code: 1,
+      stdout: "list: 2 lines\n",
+      stderr: "jot: usage: export NAME\n",
+    }
+
+    expect run_command("list", input: "append bread\nexport nowhere/draft\nsave\n")
+      == CommandResult {
+        exit_code: 1,
+        stdout: "list: 2 lines\ninserted line 3\n{kept}",
+        stderr: "jot: not exported: nowhere/draft: no such file or folder\n",
+      }
+  })
+}
+
+fn expect_refused_as_document(running: HostProcess, name: Str) {
+  expect reply_to(running, "export {name}")
+    == "jot: not exported: {name}: it's the document, which only save and overwrite write\n"
+}
+
+test "an export doesn't write the document, by any path" with scenarios {
+  with_notes(() => {
+    main_host().run_function(() => {
+      io.make_folders("sub")
+      file_details.make_symlink("notes", "link")
+      file_details.make_symlink(".", "here")
+    })
+
+    running = start_jot(["delete 1"])
+    if each(true, false) { remove_file("notes") }
+    before = read_file("notes")
+    for name in ["notes", "./notes", "sub/../notes", "link", "here/link"] {
+      expect_refused_as_document(running, name)
+    }
+
+    expect reply_to(running, "export sub/notes") == "exported 2 lines to sub/notes\n"
+    expect read_file("notes") == before
+  })
+}
+
+test "nor does it once the document's folder has moved, or its name is a link" with scenarios {
+  scenarios.run(main, autostart: false, files: [("work/notes", original)], () => {
+    running = start_command("work/notes", has_terminal: true)
+    expect becomes_true(1m, () => running.stdout().ends_with("> "))
+    is_linked = each(true, false)
+    main_host().run_function(() => {
+      io.rename("work", "moved")
+      if is_linked {
+        io.make_folders("work")
+        file_details.make_symlink("../moved/notes", "work/notes")
+      }
+    })
+
+    expect_refused_as_document(running, "moved/notes")
+    if is_linked { expect_refused_as_document(running, "work/notes") }
+    expect read_file("moved/notes") == original
+  })
+}
+
+test "a name in capitals is the document's only on a disk that ignores case" with scenarios {
+  with_notes(() => {
+    ignores_case = each(true, false)
+    main_host().edit_disk(disk => { disk.ignores_case = ignores_case })
+    expect jot("delete 1\nexport NOTES\n").exit_code == if ignores_case { 1 } else { 0 }
+    expect read_file("notes") == original
+  })
+}
+
+test "an export takes the place of no recovery file, whoever's it is" with scenarios {
+  with_notes(() => {
+    abandon(["append abandoned"])
+    expect run_command("other", input: "append other\n").exit_code == 0
+    _ = start_jot(["append elsewhere"])
+    running = start_jot(["append mine"])
+    before = recorded_texts()
+
+    // The next run would remove a file that's named like a draft.
+    for name in side_files() + [".notes.jot-0000000000000001.draft"] {
+      main_host().run_function(() => {
+        io.remove("link")
+        file_details.make_symlink_below(io.Folder.open_to_edit("."), "link", name)
+      })
+
+      for typed in [name, "link"] {
+        expect reply_to(running, "export {typed}")
+          == "jot: not exported: {typed}: that name is for a recovery file\n"
+      }
+    }
+
+    expect recorded_texts() == before and side_files().size == 4
+  })
+}

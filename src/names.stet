@@ -43,3 +43,13 @@ pub fn kind_of(document: Str, name: Str) -> Kind? {
   if rest.bytes.skip(0, hex_digits) != id_digits { return none }
   Kind.all.first_where(kind => rest.bytes[id_digits..] == kind.suffix.bytes)
 }
+
+// Whether `name` has the form of a recovery file's or a draft's, for any document.
+pub fn is_reserved(name: Str) -> Bool {
+  lower = name.lower_ascii()  // The disk may ignore case.
+  (stem, some(id)) = lower.trim_suffix(Kind.draft.suffix).cut_last('-') else return false
+  stem.strip_suffix(".jot") is some(dotted)
+    and dotted.starts_with(".")
+    and id.size == id_digits
+    and id.bytes.skip(0, hex_digits) == id_digits
+}

@@ -6,6 +6,7 @@ test "a fresh name is recognized, fits in a folder and isn't the document's" (
   document = if is_long { "{"é".repeat(99)}{stem}" } else { stem }
   name = fresh(document, kind)
   expect kind_of(document, name) == kind
+  expect is_reserved(name)
   expect name.size <= 255 and name != document
   expect kind_of(document, document) is none
 }
@@ -16,4 +17,9 @@ test "other documents' files aren't ours" {
 
   long = "x".repeat(250)
   expect kind_of("{long}1", fresh("{long}2", :recovery)) is none
+}
+
+test "a name that only resembles a recovery file's isn't reserved" {
+  expect not is_reserved(each("", ".draft", ".a.jot-notes", "a.jot-0123456789abcdef"))
+  expect not is_reserved(".a.jot-0123456789abcde{each("", "g", "f0", "f.bak", "f.draft.draft")}")
 }
