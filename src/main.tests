@@ -1612,3 +1612,107 @@ test "an export takes the place of no recovery file, whoever's it is" with scena
     expect recorded_texts() == before and side_files().size == 4
   })
 }
+
+test "an acknowledged export has exactly the text after a power cut" (text: List<u8>)
+    with scenarios {
+  with_notes(() => {
+    write_file("notes", text)
+    expect reply_to(start_jot([]), "export draft").starts_with("exported ")
+    power_loss()
+    expect read_file_bytes("draft") == text
+  })
+}
+
+test "whatever fails, an export is whole or absent, and the edits are kept" with scenarios {
+  with_notes(() => {
+    abandon(["append a"])
+    if each(true, false) { expect jot("export draft\n").exit_code == 0 }
+    before = read_file("draft")
+    ran = simulate(() => jot("resume 1\nexport draft\n"))
+    if each(true, false) { power_loss() }
+    expect read_file("draft") == with_appended(1)
+      or (read_file("draft") == before and not ran.stdout.contains("exported"))
+    expect read_file("notes") == original and recorded_texts() == [with_appended(1)]
+
+    // What a failed export leaves behind doesn't get in the next one's way.
+    _ = start_jot(["resume 1", "export draft"])
+    power_loss()
+    expect read_file("draft") == with_appended(1)
+  })
+}
+
+test "a signal at any point in an export leaves it whole or absent" with scenarios {
+  with_notes(() => {
+    write_file("draft", "old\n")
+    running = start_command("notes")
+    running.type_text("append a\n")
+    expect becomes_true(1m, () => running.stdout().contains("inserted"))
+    remove_file(side_files()[0])
+
+    operation = each(1..=90)
+    (exit_code, was_signaled) = sim.pause_at_file_operation(
+      operation,
+      1s,
+      () => {
+        running.type_text("export draft\n")
+        running.close_input()
+        running.wait_for_exit(1m)
+      },
+      _ => running.signal(:term),
+    )
+
+    if operation == 90 { expect was_signaled is none }  // So no operation was left out.
+    expect exit_code == if was_signaled is none { 0 } else { 143 }
+    expect running.stderr() == ""
+    power_loss()
+    expect read_file("draft") == with_appended(1)
+      or (read_file("draft") == "old\n" and not running.stdout().contains("exported"))
+    expect recorded_texts() == [with_appended(1)]
+  })
+}
+
+test "of two exports to one name at once, one is there whole" with scenarios {
+  with_notes(() => {
+    write_file("other", "other\n")
+    operation = each(1..=90)
+    (first, second) = sim.pause_at_file_operation(
+      operation,
+      10s,
+      () => jot("export draft\n"),
+      _ => run_command("other", input: "export draft\n"),
+    )
+
+    if operation == 90 { expect second is none }  // So no operation was left out.
+    expect first.exit_code == 0 and (second is none or second?.exit_code == 0)
+    expect read_file("draft") == original or read_file("draft") == "other\n"
+  })
+}
+
+test "a plain save doesn't overwrite what another editor exports at any point in it"
+    with scenarios {
+  with_notes(() => {
+    write_file("other", "other\n")
+    (is_save_first, operation) = (each(true, false), each(1..=130))
+    (first, second) = sim.pause_at_file_operation(
+      operation,
+      10s,
+      () => save_or_export(is_save_first),
+      _ => save_or_export(not is_save_first),
+    )
+
+    if operation == 130 { expect second is none }  // So no operation was left out.
+    is_exported = if is_save_first { second == true } else { first }
+    expect (read_file("notes") else "").starts_with("other\n") == is_exported
+    expect first or second == true
+  })
+}
+
+fn save_or_export(is_save: Bool) -> Bool {
+  ran = if is_save {
+    jot("append mine\nsave\n")
+  } else {
+    run_command("other", input: "export notes\n")
+  }
+
+  ran.exit_code == 0
+}

@@ -1,5 +1,5 @@
 #!/bin/sh
-# Abandons, recovers and merges long sessions on a document of a million lines.
+# Abandons, recovers, merges and exports long sessions on a document of a million lines.
 set -eu
 
 seq -f 'line %.0f of a long document' 1000000 > large
@@ -14,9 +14,10 @@ seq -f 'line %.0f of a long document' 1000000 | sed '1~5000s/.*/new/' | cmp - la
 sed '7~5000s/^/my /; 8~5000s/^/their /' large > expected
 seq 7 5000 1000000 | sed 's/.*/change & my line & of a long document/' | "$PROGRAM" large > out
 sed -i '8~5000s/^/their /' large
-printf 'resume 1\nclashes\nmerge\n' | timeout 60 "$PROGRAM" large > out
+printf 'resume 1\nclashes\nmerge\nexport draft\n' | timeout 60 "$PROGRAM" large > out
 grep -q '^  merge would find no clashes' out
 grep -q '^merged: 1,000,000 lines' out
+cmp expected draft
 
 printf 'history 1\nresume 1\nsave\n' | "$PROGRAM" large > out
 grep -q '201 edits: safe to resume' out

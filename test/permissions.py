@@ -104,6 +104,27 @@ def read_only_document():
     expect_recovery(notes)
 
 
+def exporting():
+    notes, draft = new_notes("stuck"), new_notes("drafts")
+    abandon(notes)
+    commands = f"resume 1\nexport {draft}\n"
+    for read_only in [draft, draft.parent]:
+        read_only.chmod(0o555)
+        try:
+            expect_denied(notes, commands, f"jot: not exported: {draft}")
+        finally:
+            read_only.chmod(0o755)
+        assert draft.read_text() == "one\n" and not side_files(draft)
+
+    # Typing that can't be saved can still be exported.
+    notes.chmod(0o444)
+    notes.parent.chmod(0o555)
+    code, _, err = jot(notes, commands)
+    notes.parent.chmod(0o755)
+    assert (code, err) == (0, ""), (code, err)
+    assert draft.read_text() == "one\ntwo\n" and notes.read_text() == "one\n"
+
+
 def unreadable_document():
     notes = new_notes("unreadable")
     abandon(notes)
@@ -191,6 +212,7 @@ if not are_modes_enforced():
 unwritable_folder()
 saved_session_in_unwritable_folder()
 read_only_document()
+exporting()
 unreadable_document()
 document_becomes_unreadable()
 if not IS_ROOT:
