@@ -157,6 +157,13 @@ pub fn Editor.run(edit self, command: Command) -> Text {
   claim before Editor.merge(_, choice) { command is :merge(typed) and typed == choice }
   claim if succeeds and command is :merge(_) { Editor.merge returned _ }
 
+  // An export is of the whole text, and is acknowledged only once that has been written.
+  claim before export.write(_, name, text) {
+    command is :export(typed) and name == typed and text == old @session.text
+  }
+
+  claim if succeeds and command is :export(_) { export.write returned _ }
+
   claim if succeeds and command is :quit { Recorder.repair(work: @session) returned _ }
   claim before Editor.save(_, may_overwrite) { may_overwrite == (command is :overwrite) }
 

@@ -57,6 +57,10 @@ claim never uses recovery.Recorder.rewrite except [Editor.run, Editor.close]
 claim never uses Editor.run except [obey]
 claim never uses obey except [converse]
 
+// The claims about what an export writes are on these callers.
+claim never uses export.write_in except [export.write]
+claim never uses export.write except [Editor.run]
+
 // Each function that's let off here has claims about the files that it changes.
 claim never uses io.Folder.open_to_edit except [Document.locate, Document.follow_path]
 claim never uses io.Folder.create_new except [recovery.new_draft]
