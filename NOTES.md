@@ -39,6 +39,8 @@
   line with LF or with CR LF. Everywhere else, lines whose endings differ aren't equal.
 - An export is neither a save nor an edit. It replaces NAME by a rename, so NAME's folder has to be
   readable and writable, and other hard links keep the old text, even if one is the document.
+- As with a save, root may export over a read-only file, and a file's set-ID bits aren't kept. A link
+  to an open stream, such as /dev/stdout, is refused.
 - A missing file doesn't equal an empty text, so a session whose text is empty is then kept.
 - The recovery file for notes.txt is `.notes.txt.jot-ID`, and only its owner can read it. It's made
   at the first edit, so a folder that can't be written allows looking but not editing.

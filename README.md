@@ -55,6 +55,7 @@ LINES is a line's number, or a range such as `2,5`.
 | `clashes` | shows where the file's changes clash with yours |
 | `save`, `w` | writes the file, unless someone else has changed it |
 | `overwrite` | writes the file, whatever it holds |
+| `export NAME` | writes a copy of the text to another file, whatever that holds |
 | `revert` | throws away this session's edits, and reads the file again |
 | `sessions` | looks for abandoned sessions again |
 | `history [SESSION]` | shows your edits, or an abandoned session's, in order |
@@ -77,6 +78,7 @@ counts as having started from the file as it was merged, so a plain `save` works
 Changes with no untouched line between them form a group. One that reads the same on both sides is
 taken once. Any other is a clash if the two sides take out the same line, put in an equal line or
 both only add lines at the same place, or if one adds lines inside a run that the other takes out.
+A last line with no ending counts as an equal line if the other side puts it in with one.
 
     > merge
     jot: not merged: 1 clash (see clashes, then merge mine, theirs or both)
@@ -90,6 +92,20 @@ both only add lines at the same place, or if one adds lines inside a run that th
 The lines marked `-` are the file's, and those marked `+` are yours. `merge mine` and `merge theirs`
 settle every clash with one side's lines, and `merge both` keeps the file's and then yours.
 
+## Exporting
+`export NAME` writes your whole text to NAME, byte for byte, even if the document is read-only or in
+conflict. It's neither a save nor an edit, so the session goes on as it was.
+
+    > export my draft
+    exported 3 lines to my draft
+
+NAME is the rest of the line, without the blanks around it. Nothing in it is expanded, and a relative
+name starts from the folder where jot was run. Symbolic links are followed, and no folder is made. A
+regular file that you may write is replaced without a question, and keeps its mode.
+
+An export is refused if NAME leads to the document itself, or to a name that has the form of a
+recovery file's, such as `.list.jot-0123456789abcdef`.
+
 ## Limits
 - Repeated or moved lines can be matched in several ways, and a merge may not pick the one that you
   meant. If each side takes out one of two equal lines, both may go, and a line that both sides move
@@ -100,7 +116,9 @@ settle every clash with one side's lines, and `merge both` keeps the file's and 
 - If a recovery file is removed, it's written again at the next edit or on leaving. Until then,
   SIGKILL or a power cut still loses the edits. So does a signal that isn't listed above, a disk too
   slow for the five seconds, or a second Ctrl-C before jot has been able to act on the first.
-- If a save's last sync fails, the file may have been replaced though an error is shown.
+- If the last sync of a save or an export fails, the file may have been replaced though an error is
+  shown.
+- A crash during an export may leave a hidden `.saving~` file beside NAME, until the next one to it.
 
 ## What's proved
 The proofs are about the file calls that jot makes, their order and their bytes. They tell open files
@@ -125,9 +143,17 @@ that no other program changes a file between a check and the next call.
 - It's replaced only while a `save` or `overwrite` that you typed is carried out, and only with the
   session's text. `save` asks to replace it only if it held the session's current text or its
   starting one, which after a merge is the file as it was merged.
-- Apart from that, jot creates, renames and removes only files that are named as this document's
+- An export writes a name only once a check has found that it's neither the document nor a recovery
+  file. That the check knows them by every path is only tested.
+- Apart from those, jot creates, renames and removes only files that are named as this document's
   drafts and recovery files, and the document's own name is never one of those. It renames over no
   file but the recovery file that it holds, and never clears a recovery file away as a draft.
+
+**An export writes your whole text, and leaves the session as it was.**
+- It's made only by an `export` that you typed, as one atomic and synced save of exactly the
+  session's text, and is acknowledged only once that has succeeded. That the file is the one that
+  NAME leads to is only tested.
+- Whether it succeeds or fails, the session keeps its text and its edits.
 
 **A session is thrown away unasked only if it's saved.**
 - Apart from `discard` and `revert`, a recovery file is removed only if its own bytes replayed with
@@ -167,6 +193,8 @@ that no other program changes a file between a check and the next call.
   That it leaves a last line without an ending if none follows. That a valid `merge` is carried out.
 - That a merge is whole or absent after a kill, a power cut, a failing disk or a signal, which are
   simulated at each file operation.
+- That an export is whole or absent after those same faults, and there once it's acknowledged. That
+  it follows links, keeps modes and refuses what it can't replace, and that a valid one is made.
 - That edits survive a kill, a hangup, a power cut and a full or failing disk. Those are simulated
   at each file operation, and the kill and the hangup are also tried for real. That the folder which
   is synced is the document's.
