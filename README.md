@@ -143,8 +143,8 @@ that no other program changes a file between a check and the next call.
 - It's replaced only while a `save` or `overwrite` that you typed is carried out, and only with the
   session's text. `save` asks to replace it only if it held the session's current text or its
   starting one, which after a merge is the file as it was merged.
-- An export writes a name only once a check has found that it's neither the document nor a recovery
-  file. That the check knows them by every path is only tested.
+- For an export, that rests on a check: it writes a name only once that has been found to be neither
+  the document's nor a recovery file's. That the check gives the right answer is only tested.
 - Apart from those, jot creates, renames and removes only files that are named as this document's
   drafts and recovery files, and the document's own name is never one of those. It renames over no
   file but the recovery file that it holds, and never clears a recovery file away as a draft.
