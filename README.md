@@ -123,9 +123,11 @@ recovery file's, such as `.list.jot-0123456789abcdef`.
 ## What's proved
 The proofs are about the file calls that jot makes, their order and their bytes. They tell open files
 apart by name. They don't show that a disk keeps what was synced, that a lock keeps others out, or
-that no other program changes a file between a check and the next call.
+that no other program changes a file between a check and the next call. REVIEWS.md has the bugs that
+have been found in what they leave out.
 
-**Acknowledged edits can be recovered, in order.**
+**Acknowledged edits are recorded, and replay in order.** That the next run finds their recovery file
+and offers it is only tested.
 - When an edit is acknowledged, what has been written to the recovery file and synced is exactly the
   session's starting text and all of its edits, this one last. An edit that can't be recorded isn't
   made.
@@ -143,11 +145,13 @@ that no other program changes a file between a check and the next call.
 - It's replaced only while a `save` or `overwrite` that you typed is carried out, and only with the
   session's text. `save` asks to replace it only if it held the session's current text or its
   starting one, which after a merge is the file as it was merged.
-- For an export, that rests on a check: it writes a name only once that has been found to be neither
-  the document's nor a recovery file's. That the check gives the right answer is only tested.
-- Apart from those, jot creates, renames and removes only files that are named as this document's
-  drafts and recovery files, and the document's own name is never one of those. It renames over no
-  file but the recovery file that it holds, and never clears a recovery file away as a draft.
+- An export first checks that NAME is neither the document nor a recovery file. That the check gives
+  the right answer is only tested.
+- A save or an export also makes a hidden `.saving~` file, and removes one that a crash has left. The
+  proofs don't cover those files, even if you've opened one as the document.
+- Otherwise, jot creates, renames and removes only files that are named as this document's recovery
+  files or their drafts, and the document's own name is never one of those. It renames over no file
+  but the recovery file that it holds, and never clears a recovery file away as a draft.
 
 **An export writes your whole text, and leaves the session as it was.**
 - It's made only by an `export` that you typed, as one atomic and synced save of exactly the
@@ -157,7 +161,8 @@ that no other program changes a file between a check and the next call.
 
 **A session is thrown away unasked only if it's saved.**
 - Apart from `discard` and `revert`, a recovery file is removed only if its own bytes replayed with
-  no damage, and gave exactly what was just read from the document and synced.
+  no damage, and gave exactly what was just read from the document and synced. A file that has lost
+  its end doesn't count as damaged, and is judged by the edits that are left.
 - The three verdicts are given as in the table above.
 
 **Sessions aren't mixed up.**
@@ -166,7 +171,8 @@ that no other program changes a file between a check and the next call.
 - Another run's file is offered or removed only once it has been locked. To be resumed or discarded,
   it has to be locked exclusively, and be the same file, of the same size and time, as was listed.
 - `resume` goes on in the same recovery file only if that was seen to belong to the user that jot
-  runs as. Otherwise it succeeds only once a new file has the starting text and all of the edits.
+  runs as. Otherwise it succeeds only once a new file has the starting text and all of the edits. It
+  isn't proved that the other user can still open the document once you've saved it.
 
 **An edit changes only the lines that you named.**
 - An edit command makes one edit, with the line numbers and the text that you typed. Once it has been
@@ -174,15 +180,16 @@ that no other program changes a file between a check and the next call.
 - Every other line stays as it was, except that a last line with no ending gets one when a line is
   added after it.
 
-**A merge loses no change and invents no line.**
-- The starting text, yours and the file are cut into matching parts, which have all of their lines
-  in order. For each part, the merged text has the lines of the side that changed it, once if both
-  did so alike. If they changed it differently, it has the lines that you chose, and with no choice
-  nothing is merged. It has no other line. Where the cuts fall, and so what counts as a clash, is
-  only tested.
-- Wherever they fall, each merged line is one of yours or the file's, and a line that the starting
-  text lacks is dropped only if you chose the other side. Here a last line with no ending counts as
-  having the usual one.
+**A merge invents no line, and loses no new one unless you choose to.** The full rule, that it loses
+no change, is only partly proved.
+- Each merged line is one of yours or the file's. A line that's nowhere in the starting text is
+  dropped only if you chose the other side. Here a last line with no ending counts as having one.
+- The starting text, yours and the file are each cut into the same number of parts. For each part in
+  turn, the merged text has the lines of the side that changed it, once if both did so alike. If they
+  changed it differently, it has the lines that you chose, and with no choice nothing is merged.
+- That the right parts are matched with each other is only tested. So it isn't proved that a change
+  lands on the right line, that a deleted line stays out, that an untouched line is kept just once,
+  or that every clash is found.
 - If you have edits, a merge is one more, with the new text and the file as it was just read. So all
   that's said above of recovering an edit holds for it. If you have none, you get the file's text
   and still have none. The session keeps its time.
